@@ -3,10 +3,12 @@
 
 pub type Femtowatts = i128 where it >= 0
 
+const per_watt = 1_000_000_000_000_000
+
 // Rounds to the nearest femtowatt. An Int holds only some 9 kW of those, so a larger figure, which
-// no plate could bear, is rounded to the milliwatt.
+// no plate could bear, is rounded to the watt.
 pub fn from_watts(watts: F64) -> Femtowatts {
-  if watts <= 9000.0 { nearest(watts * 1e15) } else { nearest(watts * 1e3) * 1_000_000_000_000 }
+  if watts <= 9000.0 { nearest(watts * 1e15) } else { nearest(watts) * per_watt }
 }
 
 pub fn to_watts(heat: Femtowatts) -> F64 { F64(heat) / 1e15 }
