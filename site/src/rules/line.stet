@@ -1,0 +1,52 @@
+// A kind of line, such as "Drive", of which a refrigerator has a number that are all alike.
+import json { Json }
+import ./attenuators { Attenuator, Decibels, are_same_parts }
+import ./cable { Name }
+import ./signal { Dbm, Gigahertz }
+
+pub type Count = Int where 0 <= it <= 100_000, "must be a whole number from 0 to 100,000"
+
+// A line runs from the top through the first few plates. `cables` has the cable that leads to each
+// of them, as a position among the refrigerator's cables. `signal` is the average power that goes
+// in at the top, if any does.
+pub data Line is Json {
+  name: Name,
+  count: Count,
+  cables: List<Size>,
+  attenuators: List<Attenuator> = [],
+  signal: Dbm? = none,
+  frequency: Gigahertz = 6.0,
+}
+  where cables.size >= 1 and (every attenuator in attenuators { attenuator.plate < cables.size }),
+    "must reach a plate, and every plate that has one of its attenuators"
+
+// How many plates the line passes through.
+pub fn Line.reach(self) -> Size { @cables.size }
+
+pub fn Line.attenuation(self) -> List<Decibels> { attenuators.by_plate(@attenuators, @reach()) }
+
+// A move to a plate that the line doesn't reach is refused.
+pub fn Line.move_attenuator(edit self, which: Size, plate: Size) -> Bool {
+  claim are_same_parts(old @attenuators, @attenuators)
+  claim result == (which < @attenuators.size and plate < @cables.size)
+  claim every at, attenuator in old @attenuators {
+    @attenuators[at].plate == (if result and at == which { plate } else { attenuator.plate })
+  }
+
+  if which >= @attenuators.size or plate >= @reach() { return false }
+  var plates = @attenuators.map(attenuator => attenuator.plate)
+  plates[which] = plate
+  @attenuators = attenuators.placed(@attenuators, plates)
+  true
+}
+
+// A line that's cut short keeps its attenuators, on its new last plate. One that's made longer goes
+// on with the cable that it ended in.
+pub fn Line.ending_at(self, last: Size) -> Line {
+  claim are_same_parts(@attenuators, result.attenuators)
+  claim result.cables.size == last + 1
+
+  cables = List.filled_by(last + 1, plate => @cables[min(plate, @reach() - 1)])
+  plates: List<Size> = @attenuators.map(attenuator => min(attenuator.plate, last))
+  Line { ..self, cables, attenuators: attenuators.placed(@attenuators, plates) }
+}
