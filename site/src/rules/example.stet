@@ -14,7 +14,7 @@ const ptfe = 4
 const steel_coax = 0
 const cupronickel_coax = 1
 const superconducting_coax = 2
-const twisted_pair = 3
+const loom = 3
 
 pub fn refrigerator() -> Fridge {
   Fridge { top: 295.0, plates: plates(), lines: lines(), cables: cables(), materials: materials() }
@@ -63,7 +63,7 @@ fn lines() -> List<Line> {
       count: 4,
       cables: List.filled(2, cupronickel_coax) + List.filled(3, superconducting_coax),
     },
-    Line { name: "DC bias", count: 48, cables: List.filled(5, twisted_pair), frequency: 0.001 },
+    Line { name: "DC bias", count: 4, cables: List.filled(5, loom), frequency: 0.001 },
   ]
 }
 
@@ -73,8 +73,8 @@ fn cables() -> List<Cable> {
     coax("Cupronickel coax, 1.19 mm", cupronickel, (0.29, 0.94, 1.19)),
     coax("NbTi coax, 2.19 mm", niobium_titanium, (0.51, 1.67, 2.19)),
     Cable {
-      name: "Bronze twisted pair",
-      strands: 2,
+      name: "Bronze loom, 24 wires",
+      strands: 24,
       layers: [Layer { material: bronze, diameter: 0.127 }],
     },
   ]

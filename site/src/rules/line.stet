@@ -2,6 +2,7 @@
 import json { Json }
 import ./attenuators { Attenuator, Decibels, are_same_parts }
 import ./cable { Name }
+import ./heat { Femtowatts }
 import ./signal { Dbm, Gigahertz }
 
 pub type Count = Int where 0 <= it <= 100_000, "must be a whole number from 0 to 100,000"
@@ -24,6 +25,8 @@ pub data Line is Json {
 pub fn Line.reach(self) -> Size { @cables.size }
 
 pub fn Line.attenuation(self) -> List<Decibels> { attenuators.by_plate(@attenuators, @reach()) }
+
+pub fn Line.power(self) -> Femtowatts { @signal.map(signal.power) else 0 }
 
 // A move to a plate that the line doesn't reach is refused.
 pub fn Line.move_attenuator(edit self, which: Size, plate: Size) -> Bool {

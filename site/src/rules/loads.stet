@@ -1,0 +1,106 @@
+// The heat on each plate, by source.
+import ./conduction
+import ./fridge { Fridge }
+import ./headroom { Budget }
+import ./heat { Femtowatts }
+import ./line { Line }
+import ./signal
+
+// The ways in which a line heats a plate. A signal's leftover is what gets past the attenuators. It
+// counts against the line's last plate, where the experiment is.
+pub table Cause | label: Str {
+  conduction    | "Conduction"
+  extended      | "Conduction beyond a table"
+  attenuators   | "Attenuators"
+  leftover      | "Leftover signal"
+}
+
+// What one line brings to one plate.
+pub data LineHeat {
+  conduction: Femtowatts = 0,
+  extended: Femtowatts = 0,
+  attenuators: Femtowatts = 0,
+  leftover: Femtowatts = 0,
+}
+
+// A line is known by its position among the refrigerator's kinds of line.
+pub type Source = other | line(kind: Size, cause: Cause)
+pub data Share { source: Source, heat: Femtowatts }
+
+// `one_line` has what a single line of each kind brings, and `shares` has all the plate's heat.
+pub data PlateLoad { capacity: Femtowatts, one_line: List<LineHeat>, shares: List<Share> }
+
+pub fn LineHeat.by(self, cause: Cause) -> Femtowatts {
+  match cause {
+    :conduction => @conduction
+    :extended => @extended
+    :attenuators => @attenuators
+    :leftover => @leftover
+  }
+}
+
+pub fn LineHeat.total(self) -> Femtowatts { @conduction + @extended + @attenuators + @leftover }
+
+pub fn PlateLoad.total(self) -> Femtowatts { @shares.sum(share => share.heat) }
+
+// The part of the load that rests on conductivities from beyond their tables.
+pub fn PlateLoad.extended(self) -> Femtowatts {
+  @shares.filter(share => share.source is :line(_, :extended)).sum(share => share.heat)
+}
+
+pub fn PlateLoad.budget(self, kind: Size) -> Budget {
+  Budget { capacity: @capacity, load: @total(), per_line: @one_line[kind].total() }
+}
+
+pub fn of(fridge: Fridge) -> List<PlateLoad> {
+  by_line = fridge.lines.map(line => line_heat(fridge, line))
+  List.filled_by(fridge.plates.size, plate => {
+    one_line = by_line.map(heats => heats[plate])
+    PlateLoad {
+      capacity: heat.from_watts(fridge.plates[plate].capacity),
+      one_line,
+      shares: shares(fridge.lines, one_line, heat.from_watts(fridge.plates[plate].other_load)),
+    }
+  })
+}
+
+// Returns what one line brings to each of the plates, which is nothing below its last.
+pub fn line_heat(fridge: Fridge, line: Line) -> List<LineHeat> {
+  var heats = List.filled(fridge.plates.size, LineHeat {})
+  dissipation = signal.dissipate(line.power(), line.attenuation())
+  for plate, cable in line.cables {
+    conducted = conduction.of(fridge, fridge.cables[cable], plate)
+    heats[plate] = LineHeat {
+      conduction: conducted.tabled,
+      extended: conducted.extended,
+      attenuators: dissipation.absorbed[plate],
+    }
+  }
+
+  heats[line.reach() - 1].leftover = dissipation.leftover
+  heats
+}
+
+spec fn times(count: Int, one: LineHeat) -> Int {
+  count * one.conduction + count * one.extended + count * one.attenuators + count * one.leftover
+}
+
+// Divides a plate's load by source, and leaves out the sources that bring nothing.
+fn shares(lines: [Line], one_line: [LineHeat], other: Femtowatts) -> List<Share> {
+  require one_line.size == lines.size
+  claim result.sum(share => share.heat)
+    == other + range_list(0, lines.size).sum(kind => times(lines[kind].count, one_line[kind]))
+
+  var found = List<Share>()
+  if other > 0 { found.push(Share { source: :other, heat: other }) }
+  for kind, line in lines { found.append(line_shares(kind, line.count, one_line[kind])) }
+
+  found
+}
+
+fn line_shares(kind: Size, count: Size, one: LineHeat) -> List<Share> {
+  claim result.sum(share => share.heat) == times(count, one)
+
+  all = Cause.all.map(cause => Share { source: :line(kind, cause), heat: count * one.by(cause) })
+  all.filter(share => share.heat > 0)
+}
