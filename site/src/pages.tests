@@ -1,0 +1,18 @@
+// What the page tests share.
+import json
+import test_tabs { BrowserTab, css, open_blank_tab }
+import ./rules/fridge { Fridge }
+
+pub fn open_with(fridge: Fridge) -> BrowserTab {
+  tab = open_blank_tab()
+  tab.store(:local, "refrigerator", json.encode(fridge))
+  tab.visit("/")
+  tab
+}
+
+pub fn choose(tab: BrowserTab, line: Str) { tab.click(css(".kinds strong", text: line)) }
+
+// The page's answer, such as "6 more Drive lines fit".
+pub fn verdict(tab: BrowserTab) -> Text {
+  tab.texts(css(".verdict .figure, .verdict h2")).join(" ")
+}

@@ -1,0 +1,39 @@
+// Says which conductivity tables are being extended. It can't be dismissed or folded away.
+import icons { Icon }
+import ../rules/conduction { Warning }
+import ../rules/fridge { Fridge }
+import ../rules/units { Unit }
+import ../workbench
+import ./words
+
+pub view Warnings() {
+  if workbench.warnings.is_empty() { return }
+
+  <aside class="extensions" aria-label="Conductivity warning">
+    <Icon name={icons.triangle_alert}/>
+    <div>
+      <strong>
+        "Some of this heat is a guess, since conductivity is extended beyond its table."
+      </strong>
+      <ul>
+        for warning in workbench.warnings key warning.material {
+          <li>{describe(workbench.fridge, warning)}</li>
+        }
+      </ul>
+    </div>
+  </aside>
+}
+
+fn describe(fridge: Fridge, warning: Warning) -> Text {
+  material = fridge.materials[warning.material]
+  warm = fridge.kelvin_above(warning.plates[0])
+  cold = fridge.plates[warning.plates[warning.plates.size - 1]].kelvin
+  var ends = List<Text>()
+  if cold < material.table.coldest() { ends.push(step(material.table.coldest(), "down", cold)) }
+  if warm > material.table.warmest() { ends.push(step(material.table.warmest(), "up", warm)) }
+  "{material.name}, {words.listed(ends)}"
+}
+
+fn step(from: F64, direction: Str, to: F64) -> Text {
+  "from {Unit.kelvin.exact(from)} {direction} to {Unit.kelvin.exact(to)}"
+}
