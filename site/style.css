@@ -29,3 +29,17 @@ main {
 .kind-9 { --line: light-dark(#8a6240, #dcbc9c); }
 .kind-10 { --line: light-dark(#39802a, #9be58a); }
 .kind-11 { --line: light-dark(#b03a55, #ffa8b8); }
+
+/* A heat has the color of its line, and a pattern for its cause. */
+.heat.conduction { background: var(--line); }
+.heat.extended { background: repeating-linear-gradient(135deg, var(--line) 0 3px, #ffc53d 3px 6px); }
+.heat.attenuators { background: repeating-linear-gradient(90deg, var(--line) 0 2px, color-mix(in oklab, var(--line) 45%, #000) 2px 4px); }
+.heat.leftover { background: color-mix(in oklab, var(--line) 35%, #fff); }
+.heat.other { background: #7f8ba0; }
+.heat.extra { background: color-mix(in oklab, var(--line) 14%, transparent); outline: 1px dashed var(--line); outline-offset: -1px; }
+.swatch { display: inline-block; width: 0.9rem; height: 0.7rem; margin-right: 0.35rem; border-radius: 2px; vertical-align: -1px; }
+
+.workspace { display: grid; grid-template-columns: minmax(0, 6fr) minmax(0, 5fr); align-items: start; gap: 1.5rem; }
+@media (width < 62rem) {
+  .workspace { grid-template-columns: minmax(0, 1fr); }
+}

@@ -1,6 +1,8 @@
 // Totals the heat that cables bring to a dilution refrigerator's plates, and finds how many more
 // lines it can bear.
+import widgets/tooltips
 import ./views/answer { Answer }
+import ./views/stack { Stack }
 import ./views/warnings { Warnings }
 
 view Page() {
@@ -13,5 +15,9 @@ view Page() {
     </header>
     <Answer/>
     <Warnings/>
+    <div class="workspace">
+      <Stack/>
+    </div>
+    <tooltips.Tooltips/>
   </main>
 }

@@ -1,0 +1,52 @@
+/* The two borders are the posts that the plate hangs from. */
+.wiring {
+  display: flex;
+  margin: 0 9%;
+  border-inline: 3px solid #8d7a4d99;
+}
+
+.bundle {
+  position: relative;
+  display: flex;
+  flex: 1 1 0;
+  flex-direction: column;
+  align-items: center;
+  justify-content: end;
+  gap: 3px;
+  min-width: 0;
+  padding: 0.3rem 0;
+  opacity: 0.6;
+  transition: flex 0.25s, opacity 0.25s;
+}
+.bundle.chosen { flex: 1.6 0 3.9rem; opacity: 1; }
+
+.strands {
+  position: absolute;
+  inset-block: 0;
+  max-width: 90%;
+  background: repeating-linear-gradient(90deg, var(--line) 0 2px, #0000 2px 5px);
+}
+.unfitted .strands { background: repeating-linear-gradient(var(--line) 0 4px, #0000 4px 8px); }
+
+/* Heat is seen to run down the chosen lines. */
+.chosen:not(.unfitted) .strands {
+  background: linear-gradient(var(--line) 55%, #ffd9a0 88%, #fff 96%, var(--line)) 0 0 / 100% 100%;
+  mask: repeating-linear-gradient(90deg, #000 0 2px, #0000 2px 5px);
+  background-size: 100% 4.85rem;
+}
+@media (prefers-reduced-motion: no-preference) {
+  .chosen .strands { animation: run-down 2.6s linear infinite; }
+}
+@keyframes run-down { to { background-position-y: 4.85rem; } }
+
+.attenuator {
+  position: relative;
+  width: 2.1rem;
+  max-width: 100%;
+  overflow: hidden;
+  border: 1px solid var(--line);
+  border-radius: 0.25rem;
+  background: #101a2e;
+  font-size: 0.68rem;
+  text-align: center;
+}
