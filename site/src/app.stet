@@ -1,17 +1,24 @@
 // Totals the heat that cables bring to a dilution refrigerator's plates, and finds how many more
 // lines it can bear.
+import widgets/shortcuts
 import widgets/tooltips
 import ./views/answer { Answer }
 import ./views/stack { Stack }
+import ./views/toolbar { Toolbar }
 import ./views/warnings { Warnings }
 
 view Page() {
-  <main>
+  var keys = shortcuts.Listener()
+
+  <main
+    on.keydown={if @keys.press(event, toolbar.commands) is some(step) { toolbar.take_step(step) }}
+  >
     <header class="masthead">
       <hgroup>
         <h1>"Heat Down the Wires"</h1>
         <p>"Every cable leaks heat into a dilution refrigerator. How many more can yours bear?"</p>
       </hgroup>
+      <Toolbar/>
     </header>
     <Answer/>
     <Warnings/>

@@ -16,3 +16,6 @@ pub fn choose(tab: BrowserTab, line: Str) { tab.click(css(".kinds strong", text:
 pub fn verdict(tab: BrowserTab) -> Text {
   tab.texts(css(".verdict .figure, .verdict h2")).join(" ")
 }
+
+// The chosen line's attenuators on each plate, as they're drawn.
+pub fn mounted(tab: BrowserTab) -> List<Text> { tab.texts(css(".mounts")) }

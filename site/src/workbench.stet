@@ -1,11 +1,18 @@
 // The refrigerator that's being worked on, and the figures that follow from it.
 import storage
+import extra/undo
 import ./rules/conduction
 import ./rules/example
+import ./rules/fridge { Fridge }
 import ./rules/headroom
 import ./rules/loads
 
-live saved = storage.slot("refrigerator", example.refrigerator())
+var history = undo.History<Fridge>.new()
+
+// Undo would erase another tab's work, so a change from outside ends the history.
+live saved =
+  storage.slot("refrigerator", example.refrigerator(), on.outside_change: @history.clear())
+
 var chosen_kind: Size = 0
 
 pub live fridge = @saved.value
@@ -23,4 +30,24 @@ pub live headrooms = List.filled_by(@fridge.lines.size, each => {
 
 pub live answer = @headrooms[@kind]
 
+pub live can_undo = @history.can_undo()
+pub live can_redo = @history.can_redo()
+
 pub fn choose(position: Size) { @chosen_kind = position }
+
+// Makes a change, saves it, and lets it be undone. One that fails leaves everything as it was.
+pub fn change<E>(make_change: pure fn(edit Fridge) fails E) fails E {
+  var changed = copy @fridge
+  @history.change(edit changed, make_change)
+  @saved.set(changed)
+}
+
+pub fn undo() {
+  var earlier = copy @fridge
+  if @history.undo(edit earlier) { @saved.set(earlier) }
+}
+
+pub fn redo() {
+  var later = copy @fridge
+  if @history.redo(edit later) { @saved.set(later) }
+}

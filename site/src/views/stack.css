@@ -5,7 +5,7 @@
   color: var(--foreground);
 }
 
-.stage { display: grid; grid-template-columns: minmax(0, 5fr) minmax(0, 6fr); gap: 0 1.25rem; }
+.stage { display: grid; grid-template-columns: minmax(0, 4fr) minmax(0, 7fr); gap: 0 1.1rem; }
 .top .segmented { justify-self: end; }
 .hardware { display: grid; grid-template-rows: 1fr auto; min-height: 5.9rem; }
 
@@ -37,7 +37,7 @@
   display: flex;
   flex-wrap: wrap;
   justify-content: center;
-  gap: 0.2rem 1rem;
+  gap: 0.2rem 0.8rem;
   margin: 1rem 0 0;
   padding: 0;
   color: var(--muted-foreground);
@@ -48,5 +48,5 @@
 
 @media (width < 36rem) {
   .stack-panel { padding: 0.75rem 0.6rem; }
-  .stage { gap: 0 0.6rem; }
+  .stage { grid-template-columns: minmax(0, 5fr) minmax(0, 6fr); gap: 0 0.6rem; }
 }

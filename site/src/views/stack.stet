@@ -1,4 +1,5 @@
 // The refrigerator, drawn as a stack of plates with a gauge beside each.
+import extra/sortable
 import ../rules/loads { Cause }
 import ../rules/units { Unit }
 import ../workbench
@@ -7,6 +8,13 @@ import ./wiring { Wiring }
 
 pub view Stack() {
   var span = Span.capacity
+  live board = sortable.board(
+    wiring.chips,
+    chip => chip.id,
+    chip => chip.label(),
+    flow: :across,
+    on.move: wiring.move(value.id, value.to.list),
+  )
 
   <section class="stack-panel dark" aria-label="The stack of plates">
     <div class="stage top">
@@ -22,7 +30,7 @@ pub view Stack() {
     for at, plate in workbench.fridge.plates key at {
       <div class="stage">
         <div class="hardware">
-          <Wiring plate={at}/>
+          <Wiring plate={at} board={@board}/>
           <div
             class="plate"
             class.hot={workbench.plate_loads[at].total() > workbench.plate_loads[at].capacity}

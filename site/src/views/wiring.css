@@ -18,7 +18,7 @@
   opacity: 0.6;
   transition: flex 0.25s, opacity 0.25s;
 }
-.bundle.chosen { flex: 1.6 0 3.9rem; opacity: 1; }
+.bundle.chosen { flex: 1.6 0 4.6rem; opacity: 1; }
 
 .strands {
   position: absolute;
@@ -39,9 +39,35 @@
 }
 @keyframes run-down { to { background-position-y: 4.85rem; } }
 
+/* The list fills its bundle, so that there's room to drop an attenuator on a plate that has none. */
+.bundle :global(.mounts) {
+  position: relative;
+  display: flex;
+  flex: 1;
+  flex-direction: column;
+  flex-wrap: nowrap;
+  align-items: center;
+  justify-content: end;
+  gap: 3px;
+  width: 100%;
+  margin: 0;
+  padding: 0;
+}
+.bundle :global(.mounts li) {
+  gap: 0;
+  padding: 0 0.35rem 0 0;
+  border: 1px solid var(--line);
+  border-radius: 0.3rem;
+  background: #14304d;
+  box-shadow: 0 0 0.6rem color-mix(in oklab, var(--line) 45%, transparent);
+  font-size: 0.75rem;
+  font-weight: 650;
+  white-space: nowrap;
+}
+
 .attenuator {
   position: relative;
-  width: 2.1rem;
+  width: 1.7rem;
   max-width: 100%;
   overflow: hidden;
   border: 1px solid var(--line);

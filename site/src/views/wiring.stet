@@ -1,9 +1,36 @@
-// The lines that come down to one plate, and the attenuators that they have there.
-
+// The lines that come down to one plate, and the attenuators that they have there. Those of the
+// chosen kind can be dragged from plate to plate.
+import extra/sortable
+import ../rules/attenuators { Decibels }
 import ../rules/line { Line }
 import ../workbench
+import ./words
 
-pub view Wiring(plate: Size) {
+// An attenuator's `id` is its position on its line, which a move doesn't change.
+pub data Chip { key id: Size, decibels: Decibels }
+
+pub fn Chip.label(self) -> Text { "{words.decibels(@decibels)} dB" }
+
+// The chosen line's attenuators, for each plate that it reaches.
+pub live chips = List.filled_by(workbench.line.reach(), plate => chips_at(workbench.line, plate))
+
+pub fn move(id: Size, plate: Size) {
+  kind = workbench.kind
+  workbench.change(fridge => _ = fridge.lines[kind].move_attenuator(id, plate))
+}
+
+fn chips_at(line: Line, plate: Size) -> List<Chip> {
+  var found = List<Chip>()
+  for id, attenuator in line.attenuators {
+    if attenuator.plate == plate { found.push(Chip { id, decibels: attenuator.decibels }) }
+  }
+
+  found
+}
+
+pub view Wiring(plate: Size, board: sortable.board<Chip, Size>) {
+  name = workbench.fridge.plates.get(plate)?.name else return
+
   <div class="wiring">
     for kind, line in workbench.fridge.lines key kind {
       <div
@@ -12,9 +39,15 @@ pub view Wiring(plate: Size) {
         class.unfitted={line.count == 0}
       >
         if plate < line.reach() {
-          <Strands line={line}/>
-          for at, attenuator in line.attenuators.filter(part => part.plate == plate) key at {
-            <span class="attenuator">{attenuator.decibels.text().without_trailing_zeros()}</span>
+          <Strands count={line.count}/>
+          if kind == workbench.kind {
+            <sortable.Column board={board} index={plate} label={name} class="mounts">
+              view row(chip) { {chip.label()} }
+            </sortable.Column>
+          } else {
+            for chip in chips_at(line, plate) {
+              <span class="attenuator">{words.decibels(chip.decibels)}</span>
+            }
           }
         }
       </div>
@@ -23,8 +56,8 @@ pub view Wiring(plate: Size) {
 }
 
 // A bundle of more lines is drawn thicker, though not in proportion.
-view Strands(line: Line) {
-  strands = F64(line.count).sqrt().ceil().to_int_clamped(1, 7)
+view Strands(count: Int) {
+  strands = F64(count).sqrt().ceil().to_int_clamped(1, 7)
 
   <span class="strands" style.width="{strands * 5 - 3}px"></span>
 }

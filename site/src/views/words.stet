@@ -1,4 +1,5 @@
 // Phrases that several views share.
+import ../rules/attenuators { Decibels }
 import ../rules/fridge { Fridge }
 import ../rules/loads { Source }
 
@@ -20,5 +21,7 @@ pub fn source_name(fridge: Fridge, source: Source) -> Text {
 }
 
 pub fn whole(count: i128) -> Text { "{count}".with_commas() }
+
+pub fn decibels(amount: Decibels) -> Text { amount.text().without_trailing_zeros() }
 
 expect listed(["a"]) == "a" and listed(["a", "b", "c"]) == "a, b and c"
