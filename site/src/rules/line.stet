@@ -43,6 +43,14 @@ pub fn Line.move_attenuator(edit self, which: Size, plate: Size) -> Bool {
   true
 }
 
+// `placement` has the new plate of each attenuator.
+pub fn Line.spread(edit self, placement: [Size]) {
+  require placement.size == @attenuators.size and every plate in placement { plate < @reach() }
+  claim are_same_parts(old @attenuators, @attenuators)
+
+  @attenuators = attenuators.placed(@attenuators, placement)
+}
+
 // A line that's cut short keeps its attenuators, on its new last plate. One that's made longer goes
 // on with the cable that it ended in.
 pub fn Line.ending_at(self, last: Size) -> Line {
