@@ -3,6 +3,7 @@
 import widgets/shortcuts
 import widgets/tooltips
 import ./views/answer { Answer }
+import ./views/compare { Compare }
 import ./views/stack { Stack }
 import ./views/toolbar { Toolbar }
 import ./views/warnings { Warnings }
@@ -24,6 +25,7 @@ view Page() {
     <Warnings/>
     <div class="workspace">
       <Stack/>
+      <Compare/>
     </div>
     <tooltips.Tooltips/>
   </main>

@@ -1,5 +1,4 @@
 // How many more lines fit, for the chosen kind and for each of the others.
-import ../rules/headroom { Headroom }
 import ../rules/units
 import ../workbench
 import ./words
@@ -28,7 +27,7 @@ pub view Answer() {
         >
           <strong>{line.name}</strong>
           <small>"{words.whole(line.count)} fitted"</small>
-          <span class="spare">{spare(workbench.headrooms[kind])}</span>
+          <span class="spare">{words.spare(workbench.headrooms[kind])}</span>
         </button>
       }
     </div>
@@ -70,12 +69,4 @@ view Overloaded(plates: [Size]) {
       }
     </p>
   </div>
-}
-
-fn spare(room: Headroom) -> Text {
-  match room {
-    :fits(lines, _) => "+{words.whole(lines)}"
-    :overloaded(_) => "+0"
-    :unlimited => "+∞"
-  }
 }

@@ -1,0 +1,82 @@
+// Compares ways of spreading the chosen line's attenuators.
+import ../rules/attenuators
+import ../rules/units { Unit }
+import ../rules/ways { Comparison, Way }
+import ../workbench
+import ./ways_chart { WaysChart }
+import ./ways_table { WaysTable }
+import ./words
+
+fn use(way: Way) {
+  kind = workbench.kind
+  workbench.change(fridge => fridge.lines[kind].spread(way.placement))
+}
+
+pub view Compare() {
+  <div class="stack kind-{workbench.kind}">
+    if workbench.line.attenuators.is_empty() {
+      <p class="empty">
+        "{workbench.line.name} lines have no attenuators to spread. Choose another kind, or add some under Lines."
+      </p>
+    } else {
+      <Ways/>
+    }
+  </div>
+}
+
+view Ways() {
+  var lists_all = false
+  live comparison = ways.compare(workbench.fridge, workbench.plate_loads, workbench.kind)
+  live listed = if @lists_all { @comparison.ways } else { present_and_best(@comparison) }
+
+  <p class="muted introduction">
+    "The same "
+    <b class="total">"{words.decibels(attenuators.total(workbench.line.attenuators))} dB"</b>
+    " can be spread in {@comparison.ways.size.with_noun("way", "ways")}. Warm plates can take the heat, but only cold ones quiet the noise at {Unit.gigahertz.exact(workbench.line.frequency)}. Drag an attenuator in the stack, or pick a point."
+  </p>
+  if @comparison.unmoved > 0 {
+    <p class="alert">
+      "There are too many ways to try them all, so these leave {@comparison.unmoved} of the smallest attenuators in place."
+    </p>
+  }
+  <WaysChart comparison={@comparison} on.pick={use(value)}/>
+  <Suggestions comparison={@comparison}/>
+  <WaysTable ways={@listed} on.pick={use(value)}/>
+  <label>
+    <input type="checkbox" checked={edit @lists_all}/>"Also list the ways that another beats"
+  </label>
+}
+
+view Suggestions(comparison: Comparison) {
+  (roomier, quieter) = (comparison.roomier(), comparison.quieter())
+
+  <div class="row suggestions">
+    if roomier is some(way) and roomier != quieter {
+      <Suggestion title="Most lines for no more noise" way={way}/>
+    }
+    if quieter is some(way) {
+      <Suggestion title="Least noise for no fewer lines" way={way}/>
+    }
+    if roomier is none and quieter is none {
+      if comparison.present().rank() < 0 {
+        <p class="danger">"None of these ways ends the overload."</p>
+      } else {
+        <p class="success">
+          "None of these ways fits more lines or is quieter, without giving up the other."
+        </p>
+      }
+    }
+  </div>
+}
+
+view Suggestion(title: Str, way: Way) {
+  <button class="plain suggestion" on.click={use(way)}>
+    <strong>{title}</strong>
+    <small>{words.way_summary(way)}</small>
+    <span>"Use"</span>
+  </button>
+}
+
+fn present_and_best(comparison: Comparison) -> List<Way> {
+  [comparison.present()] + comparison.best().filter(way => way != comparison.present())
+}

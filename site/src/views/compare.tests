@@ -1,0 +1,67 @@
+import test_tabs { BrowserTab, css, open_tab }
+import ../pages { choose, mounted, open_with, verdict }
+import ../rules/attenuators { Attenuator, Decibels }
+import ../rules/helpers { small_fridge }
+
+with test_tabs
+
+fn rows(tab: BrowserTab) -> List<Text> { tab.texts(css(".ways tbody tr:has(.spread)")) }
+
+// At 6 GHz, the top has 346.78 photons, and the plates have 34.230, 2.9968 and 1.2841.
+test "the table has the present way and the best ones, from the quietest" {
+  tab = open_with(small_fridge())
+  expect tab.texts(css(".total")) == ["30 dB"]
+  expect rows(tab)
+    == ["0 10 20 +6 Lower 1.65 Now", "0 20 10 +10 Middle 1.8 Use", "10 20 0 +24 Upper 3.62 Use"]
+}
+
+test "using a way moves the attenuators, and gives what it promised" {
+  tab = open_with(small_fridge())
+  tab.click("Also list the ways that another beats")
+  expect rows(tab).size == 9
+  tab.click("Use 20 / 10 / 0")
+  expect mounted(tab) == ["20 dB", "10 dB", ""] and verdict(tab) == "24 more Drive lines fit"
+  expect tab.texts(css(".total")) == ["30 dB"]
+}
+
+test "the chart has a point for each way, which can be picked" {
+  tab = open_with(small_fridge())
+  expect tab.count(css(".mark:not(.best)")) == 9 and tab.count(css(".mark path")) == 1
+
+  // The axes run from 0 to 25 lines over 76 to 500, and from 1 to 100 photons over 206 to 26.
+  expect tab.attribute(css(".present"), "transform") == "translate(177.8 186.5)"
+  tab.click(css(".mark.best[data-tip='0 / 20 / 10 dB: +10 lines, 1.8 photons']"))
+  expect mounted(tab) == ["", "20 dB", "10 dB"]
+  expect tab.attribute(css(".present"), "transform") == "translate(245.6 183)"
+}
+
+test "a better way is suggested until it's used" {
+  tab = open_tab("/")
+  expect tab.texts(css(".suggestion small"))
+    == ["0 / 10 / 10 / 20 / 20 dB: +42 lines, 0.00196 photons"]
+  tab.click(css(".suggestion"))
+  expect tab.count(css(".suggestion")) == 0
+    and tab.has_text(css(".suggestions"), "None of these ways fits more")
+}
+
+test "a way out of an overload is suggested, if there is one" {
+  var fridge = small_fridge()
+  fridge.lines[0].spread([2, 2])
+  tab = open_with(fridge)
+  expect verdict(tab) == "0 more Drive lines fit"
+  tab.click(css(".suggestion"))
+  expect verdict(tab) == "6 more Drive lines fit"
+
+  fridge.plates[0].other_load = 3.0
+  expect open_with(fridge).is_visible("None of these ways ends the overload.")
+}
+
+test "the page says when it hasn't tried every way, or has none to try" {
+  var fridge = small_fridge()
+  fridge.lines[0].attenuators =
+    List.filled_by(8, at => Attenuator { decibels: Decibels.units(1 << at), plate: 0 })
+  tab = open_with(fridge)
+  expect tab.has_text(css(".alert"), "leave 2 of the smallest attenuators in place")
+  choose(tab, "Sensor")
+  expect tab.has_text(css(".empty"), "Sensor lines have no attenuators")
+}

@@ -1,0 +1,67 @@
+// Ways of spreading the attenuators, side by side.
+import fields
+import extra/data_table
+import ../rules/ways { Way }
+import ../rules/units
+import ../workbench
+import ./words
+
+// `position` is that of the row's way in the list that the table was given.
+data Row { position: Size, spread: Text, lines: Int, limit: Text, noise: F64 }
+Row is fields.Fields
+
+pub view WaysTable(ways: [Way], on.pick: Way) {
+  live spread_width: data_table.Width = 24 + 29 * max(workbench.line.reach(), 5)
+  live columns = [
+    data_table.column("spread", "dB, warmest plate first", sortable: false, width: @spread_width),
+    data_table.column("lines", "Extra", width: 80),
+    data_table.column("limit", "Runs out first", sortable: false, cell_class: "wrap"),
+    data_table.column("noise", "Noise", width: 92),
+    data_table.actions_column("Use", width: 68),
+  ]
+  live rows = List.filled_by(ways.size, position => Row {
+    position,
+    spread: words.spread(ways[position].attenuation),
+    lines: ways[position].rank(),
+    limit: limit(ways[position]),
+    noise: ways[position].noise,
+  })
+
+  live table =
+    data_table.table(@rows, row => row.spread, @columns, default_sort: "noise", is_paged: false)
+
+  <data_table.Table table={@table} label="Ways" class="ways" style.max-height="22rem">
+    view cell(row, field) {
+      way = ways.get(row.position) else return
+      match field {
+        "spread" => <Spread way={way}/>
+        "lines" => "{words.spare(way.headroom)}"
+        "limit" => <span class.danger={way.rank() < 0}>{row.limit}</span>
+        "noise" => "{units.number(row.noise)}"
+        else => if way.attenuation == workbench.line.attenuation() {
+          <span class="badge now">"Now"</span>
+        } else {
+          <button class="small" aria-label="Use {row.spread}" on.click={on.pick(way)}>"Use"</button>
+        }
+      }
+    }
+  </data_table.Table>
+}
+
+view Spread(way: Way) {
+  <span class="spread">
+    for plate, decibels in way.attenuation key plate {
+      <span class.mounted={decibels > 0} data-tip={workbench.fridge.plates.get(plate)?.name}>
+        "{words.decibels(decibels)} "
+      </span>
+    }
+  </span>
+}
+
+fn limit(way: Way) -> Text {
+  match way.headroom {
+    :overloaded(plates) => "{words.plate_names(workbench.fridge, plates)}, overloaded"
+    :fits(_, plates) => words.plate_names(workbench.fridge, plates)
+    :unlimited => "None"
+  }
+}
