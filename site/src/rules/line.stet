@@ -61,3 +61,29 @@ pub fn Line.ending_at(self, last: Size) -> Line {
   plates: List<Size> = @attenuators.map(attenuator => min(attenuator.plate, last))
   Line { ..self, cables, attenuators: attenuators.placed(@attenuators, plates) }
 }
+
+// Returns the line as it is once there's a new plate at position `at`. It only goes through that
+// plate if it goes below it.
+pub fn Line.with_plate(self, at: Size) -> Line {
+  claim are_same_parts(@attenuators, result.attenuators)
+
+  if at >= @reach() { return self }
+  var cables = copy @cables
+  cables.insert(at, @cables[at])
+  plates: List<Size> =
+    @attenuators.map(part => if part.plate >= at { part.plate + 1 } else { part.plate })
+  Line { ..self, cables, attenuators: attenuators.placed(@attenuators, plates) }
+}
+
+// Returns the line as it is once the plate at position `at` has gone. Its attenuators there move up
+// to the next warmer plate, or down if there's none.
+pub fn Line.without_plate(self, at: Size) -> Line {
+  claim are_same_parts(@attenuators, result.attenuators)
+
+  if at >= @reach() or @reach() == 1 { return self }
+  var cables = copy @cables
+  _ = cables.remove(at)
+  plates: List<Size> =
+    @attenuators.map(part => if part.plate >= max(at, 1) { part.plate - 1 } else { part.plate })
+  Line { ..self, cables, attenuators: attenuators.placed(@attenuators, plates) }
+}

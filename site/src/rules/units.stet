@@ -79,7 +79,7 @@ pub fn percent(part: Femtowatts, whole: Femtowatts) -> Text {
   "{rounded.without_exponent().with_commas()}%"
 }
 
-fn three_figures(value: F64) -> F64 {
+pub fn three_figures(value: F64) -> F64 {
   (digits, exponent) = decimal(value)
   extra = max("{digits.abs()}".size - 3, 0)
   step = 10.pow(extra)

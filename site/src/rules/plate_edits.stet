@@ -1,0 +1,69 @@
+// The changes to a refrigerator's plates that have to keep them in order, or that move its lines.
+import ./attenuators { are_same_parts }
+import ./conductivity { Kelvin }
+import ./fridge { Fridge, Plate, max_plates }
+import ./line { Line }
+import ./refusal { refuse }
+import ./units { Unit }
+
+pub fn set_top(edit fridge: Fridge, kelvin: Kelvin) {
+  check_warmer(kelvin, fridge.plates[0])
+  fridge.top = kelvin
+}
+
+pub fn set_temperature(edit fridge: Fridge, plate: Size, kelvin: Kelvin) {
+  above = fridge.kelvin_above(plate)
+  if kelvin >= above {
+    refuse("It has to be colder than the {Unit.kelvin.exact(above)} above it.")
+  }
+
+  if fridge.plates.get(plate + 1) is some(below) { check_warmer(kelvin, below) }
+  fridge.plates[plate].kelvin = kelvin
+}
+
+fn check_warmer(kelvin: Kelvin, below: Plate) {
+  if kelvin <= below.kelvin {
+    refuse("It has to be warmer than the {Unit.kelvin.exact(below.kelvin)} below it.")
+  }
+}
+
+// Makes a new plate the one at position `at`. It starts halfway between its neighbors on a
+// logarithmic scale, with the capacity of the plate that was there, or else of the last.
+pub fn insert(edit fridge: Fridge, at: Size) {
+  require at <= fridge.plates.size
+  claim keeps_attenuators(old fridge.lines, fridge.lines)
+
+  if fridge.plates.size == max_plates { refuse("There can be at most {max_plates} plates.") }
+  warm = fridge.kelvin_above(at)
+  cold = fridge.plates.get(at)?.kelvin else (warm / 4.0)
+  between = units.three_figures((warm * cold).sqrt())
+  if not (cold < between < warm) or Kelvin.of(between) is none {
+    refuse("There's no room there for another temperature.")
+  }
+
+  model = fridge.plates[min(at, fridge.plates.size - 1)]
+  var plates = copy fridge.plates
+  plates.insert(at, Plate { ..model, name: "New plate", kelvin: between, other_load: 0.0 })
+  fridge = Fridge { ..fridge, plates, lines: fridge.lines.map(line => line.with_plate(at)) }
+}
+
+// The cables that came to the plate now run on to the next one, which so has both lengths.
+pub fn remove(edit fridge: Fridge, at: Size) {
+  require at < fridge.plates.size
+  claim keeps_attenuators(old fridge.lines, fridge.lines)
+
+  if fridge.plates.size == 1 { refuse("A refrigerator needs at least one plate.") }
+  var plates = copy fridge.plates
+  removed = plates.remove(at)
+  if at < plates.size {
+    plates[at].length = min(plates[at].length + removed.length, 10_000.0)
+  }
+
+  fridge = Fridge { ..fridge, plates, lines: fridge.lines.map(line => line.without_plate(at)) }
+}
+
+spec fn keeps_attenuators(before: [Line], after: [Line]) -> Bool {
+  after.size == before.size and every kind in 0..before.size {
+    are_same_parts(before[kind].attenuators, after[kind].attenuators)
+  }
+}
