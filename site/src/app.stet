@@ -1,9 +1,10 @@
 // Totals the heat that cables bring to a dilution refrigerator's plates, and finds how many more
 // lines it can bear.
 import widgets/shortcuts
+import widgets/toasts
 import widgets/tooltips
 import ./views/answer { Answer }
-import ./views/compare { Compare }
+import ./views/panels { Panels }
 import ./views/stack { Stack }
 import ./views/toolbar { Toolbar }
 import ./views/warnings { Warnings }
@@ -25,8 +26,9 @@ view Page() {
     <Warnings/>
     <div class="workspace">
       <Stack/>
-      <Compare/>
+      <Panels/>
     </div>
+    <toasts.ToastList/>
     <tooltips.Tooltips/>
   </main>
 }

@@ -19,3 +19,14 @@ pub fn verdict(tab: BrowserTab) -> Text {
 
 // The chosen line's attenuators on each plate, as they're drawn.
 pub fn mounted(tab: BrowserTab) -> List<Text> { tab.texts(css(".mounts")) }
+
+pub fn enter(tab: BrowserTab, field: Str, text: Str) {
+  tab.type(field, text)
+  tab.press("enter")
+}
+
+pub fn open_panel(fridge: Fridge, panel: Str) -> BrowserTab {
+  tab = open_with(fridge)
+  tab.click(css("[role=tab]", text: panel))
+  tab
+}

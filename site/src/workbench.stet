@@ -36,9 +36,11 @@ pub live can_redo = @history.can_redo()
 pub fn choose(position: Size) { @chosen_kind = position }
 
 // Makes a change, saves it, and lets it be undone. One that fails leaves everything as it was.
-pub fn change<E>(make_change: pure fn(edit Fridge) fails E) fails E {
+pub fn change<E>(make_change: fn(edit Fridge) fails E) fails E {
   var changed = copy @fridge
-  @history.change(edit changed, make_change)
+  make_change(edit changed)
+  if changed == @fridge { return }
+  @history.record(@fridge)
   @saved.set(changed)
 }
 

@@ -35,7 +35,7 @@ pub fn compare(fridge: Fridge, plate_loads: [PlateLoad], kind: Size) -> Comparis
     ways.push(Way {
       placement,
       attenuation,
-      headroom: headroom.of(with_signal(unpowered, line, attenuation)),
+      headroom: headroom.of(with_signal(copy unpowered, line, attenuation)),
       noise: signal.noise(line.frequency, fridge.top, kelvins, attenuation),
     })
   }

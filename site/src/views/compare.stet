@@ -8,8 +8,7 @@ import ./ways_table { WaysTable }
 import ./words
 
 fn use(way: Way) {
-  kind = workbench.kind
-  workbench.change(fridge => fridge.lines[kind].spread(way.placement))
+  workbench.change(fridge => fridge.lines[workbench.kind].spread(way.placement))
 }
 
 pub view Compare() {

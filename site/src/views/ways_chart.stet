@@ -26,7 +26,7 @@ pub view WaysChart(comparison: Comparison, on.pick: Way) {
       <text class="over" x="52" y="238">"× overloads a plate"</text>
     }
     for at, way in comparison.ways key at {
-      <Mark way={way} x={across(way, x)} y={y.position(way.noise)} on.click={on.pick(way)}/>
+      <Mark way={way} x={across(way, x)} y={y.position(way.noise)} on.pick={on.pick(way)}/>
     }
     <polyline points={best.map(way => "{across(way, x)},{y.position(way.noise)}").join(" ")}/>
     for at, way in best key at {
@@ -35,7 +35,7 @@ pub view WaysChart(comparison: Comparison, on.pick: Way) {
         way={way}
         x={across(way, x)}
         y={y.position(way.noise)}
-        on.click={on.pick(way)}
+        on.pick={on.pick(way)}
       />
     }
     <g class="present" transform="translate({across(present, x)} {y.position(present.noise)})">
@@ -45,8 +45,15 @@ pub view WaysChart(comparison: Comparison, on.pick: Way) {
   </svg>
 }
 
-view Mark(way: Way, x: F64, y: F64, ...g) {
-  <g class="mark" transform="translate({x} {y})" data-tip={words.way_summary(way)} ...>
+view Mark(way: Way, x: F64, y: F64, on.pick, ...g) {
+  <g
+    class="mark"
+    role="presentation"
+    on.click={on.pick()}
+    transform="translate({x} {y})"
+    data-tip={words.way_summary(way)}
+    ...
+  >
     if way.rank() < 0 { <path d="M-3-3 3 3M-3 3 3-3"/> } else { <circle r="3.5"/> }
   </g>
 }

@@ -15,8 +15,7 @@ pub fn Chip.label(self) -> Text { "{words.decibels(@decibels)} dB" }
 pub live chips = List.filled_by(workbench.line.reach(), plate => chips_at(workbench.line, plate))
 
 pub fn move(id: Size, plate: Size) {
-  kind = workbench.kind
-  workbench.change(fridge => _ = fridge.lines[kind].move_attenuator(id, plate))
+  workbench.change(fridge => _ = fridge.lines[workbench.kind].move_attenuator(id, plate))
 }
 
 fn chips_at(line: Line, plate: Size) -> List<Chip> {

@@ -1,0 +1,31 @@
+// The tabs beside the stack.
+import widgets/tabs
+import ./compare { Compare }
+import ./plates_form { PlatesForm }
+
+table Panel | label: Str {
+  compare   | "Compare"
+  plates    | "Plates"
+}
+
+var open = Panel.compare
+
+pub view Panels() {
+  <section class="stack">
+    <tabs.Tabs
+      id="panels"
+      aria-label="Panels"
+      items={Panel.all}
+      selected={@open}
+      on.select={@open = value}
+    >
+      view label(panel) { {panel.label} }
+    </tabs.Tabs>
+    <tabs.Panel id="panels">
+      match @open {
+        :compare => <Compare/>
+        :plates => <PlatesForm/>
+      }
+    </tabs.Panel>
+  </section>
+}
