@@ -51,12 +51,14 @@ main {
 .form h3 { margin-top: 0.4rem; font-size: 0.95rem; }
 .form label { gap: 0.1rem; min-width: 0; }
 .form input, .form select { width: 100%; min-width: 0; }
-.record { display: grid; grid-template-columns: minmax(0, 1fr) 4rem; align-items: start; gap: 0.25rem; }
-.record .buttons { display: flex; padding-top: 1.45rem; }
+.record { display: grid; grid-template-columns: minmax(0, 1fr) auto; align-items: start; gap: 0.25rem; }
+.record .buttons { display: flex; min-width: var(--buttons-width, 0); padding-top: 1.45rem; }
 .fields { display: grid; grid-template-columns: repeat(auto-fit, minmax(6.5rem, 1fr)); align-items: end; gap: 0.4rem; }
+.wide-fields { grid-template-columns: repeat(auto-fit, minmax(13rem, 1fr)); }
 .fields .caption { padding-bottom: 0.45rem; }
 .problem { grid-column: 1 / -1; order: 1; color: var(--destructive); font-size: 0.85rem; overflow-wrap: anywhere; }
 
+.record:has(.plate-fields) { --buttons-width: 3.6rem; }
 @media (width >= 36rem) {
   .plate-fields { grid-template-columns: minmax(0, 1.6fr) repeat(4, minmax(0, 1fr)); }
 }

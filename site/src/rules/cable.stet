@@ -1,13 +1,11 @@
 // Cables, and the materials that they're made of.
 import json { Json }
 import ./conductivity { Table }
+import ./names { Name }
 
 const pi = 3.141592653589793
 
 pub const max_layers = 3
-
-pub type Name = Text
-  where not it.is_blank() and it.char_count() <= 40, "must have 1 to 40 characters"
 
 pub type Diameter = F64 where 0.001 <= it <= 20.0, "must be from 0.001 to 20 mm"
 pub type Strands = Int where 1 <= it <= 100, "must be a whole number from 1 to 100"

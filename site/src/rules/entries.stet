@@ -1,10 +1,13 @@
 // Reads what's typed in each kind of field, or refuses it and says what would do. `previous` is the
 // value that the field was showing, which gives a bare number its scale.
 import unicode
-import ./cable { Name }
+import ./attenuators { Decibels, Rating }
+import ./names { Name }
 import ./conductivity { Kelvin }
 import ./fridge { Capacity, Length, OtherLoad }
+import ./line { Count }
 import ./refusal { refuse }
+import ./signal { Dbm, Gigahertz }
 import ./units { Unit }
 
 pub fn name(typed: Str) -> Name {
@@ -26,6 +29,26 @@ pub fn other_load(typed: Str, previous: F64) -> OtherLoad {
 
 pub fn length(typed: Str) -> Length {
   Length.of(quantity(typed, :millimeters)) else refuse("Enter 10 to 10000 mm.")
+}
+
+pub fn count(typed: Str) -> Count {
+  Count.of(typed.trim().to_int() else -1) else refuse("Enter a whole number from 0 to 100000.")
+}
+
+// A blank field means that the line carries no signal.
+pub fn level(typed: Str) -> Dbm? {
+  if typed.is_blank() { return none }
+  Dbm.of(quantity(typed, :dbm)) else refuse("Enter −120 to 40 dBm, or nothing for no signal.")
+}
+
+pub fn frequency(typed: Str, previous: F64) -> Gigahertz {
+  Gigahertz.of(quantity(typed, :gigahertz, previous)) else refuse("Enter 1 MHz to 100 GHz.")
+}
+
+// A size with more than one decimal place is refused, since rounding it would change the total.
+pub fn rating(typed: Str) -> Rating {
+  exact = Decibels.read(quantity(typed, :decibels).without_exponent()) else 0
+  Rating.of(exact) else refuse("Enter 0.1 to 60 dB, in whole tenths.")
 }
 
 fn quantity(typed: Str, unit: Unit, previous: F64 = 1.0) -> F64 {

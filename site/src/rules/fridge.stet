@@ -1,8 +1,9 @@
 // A refrigerator and all its wiring. This is the whole of what a person enters, and what's saved.
 import json { Json }
-import ./cable { Cable, Material, Name }
+import ./cable { Cable, Material }
 import ./conductivity { Kelvin }
 import ./line { Line }
+import ./names { Name }
 
 // These two limits keep the drawing readable, and the comparison of attenuators quick.
 pub const max_plates = 10

@@ -1,9 +1,11 @@
 // A kind of line, such as "Drive", of which a refrigerator has a number that are all alike.
 import json { Json }
 import ./attenuators { Attenuator, Decibels, are_same_parts }
-import ./cable { Name }
+import ./names { Name }
 import ./heat { Femtowatts }
 import ./signal { Dbm, Gigahertz }
+
+pub const max_attenuators = 12
 
 pub type Count = Int where 0 <= it <= 100_000, "must be a whole number from 0 to 100,000"
 
@@ -19,7 +21,8 @@ pub data Line is Json {
   frequency: Gigahertz = 6.0,
 }
   where cables.size >= 1 and (every attenuator in attenuators { attenuator.plate < cables.size }),
-    "must reach a plate, and every plate that has one of its attenuators"
+    "must reach a plate, and every plate that has one of its attenuators",
+    attenuators.size <= max_attenuators, "must have at most 12 attenuators"
 
 // How many plates the line passes through.
 pub fn Line.reach(self) -> Size { @cables.size }

@@ -5,6 +5,7 @@ import ./fridge { Fridge, Plate, max_plates }
 import ./line { Line }
 import ./refusal { refuse }
 import ./units { Unit }
+import ./names
 
 pub fn set_top(edit fridge: Fridge, kelvin: Kelvin) {
   check_warmer(kelvin, fridge.plates[0])
@@ -42,8 +43,9 @@ pub fn insert(edit fridge: Fridge, at: Size) {
   }
 
   model = fridge.plates[min(at, fridge.plates.size - 1)]
+  name = names.unused("Plate", fridge.plates.map(plate => plate.name))
   var plates = copy fridge.plates
-  plates.insert(at, Plate { ..model, name: "New plate", kelvin: between, other_load: 0.0 })
+  plates.insert(at, Plate { ..model, name, kelvin: between, other_load: 0.0 })
   fridge = Fridge { ..fridge, plates, lines: fridge.lines.map(line => line.with_plate(at)) }
 }
 

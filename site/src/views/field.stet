@@ -1,4 +1,5 @@
-// A field for one of the refrigerator's values.
+// The controls that the forms share.
+import icons { Icon }
 import widgets/toasts
 import ../rules/fridge { Fridge }
 import ../rules/refusal { Refusal }
@@ -41,6 +42,28 @@ pub view Field(
     />
   </label>
   if @problem is some(message) { <p class="problem" role="alert">{message}</p> }
+}
+
+// A choice among named things, each of which is known by its position.
+pub view Choice(label: Str, of: Str, names: [Text], chosen: Size, on.choose: Size) {
+  <label>
+    <small>{label}</small>
+    <select aria-label="{label} for {of}" value={chosen} on.change={on.choose(value)}>
+      for at, name in names key at { <option value={at}>{name}</option> }
+    </select>
+  </label>
+}
+
+// Rows are known by their positions, so the second click of a double would remove the next one too.
+pub view RemoveButton(name: Str, on.remove) {
+  <button
+    class="ghost icon small"
+    aria-label="Remove {name}"
+    data-tip="Remove {name}"
+    on.click={if event.click_count < 2 { on.remove() }}
+  >
+    <Icon name={icons.trash_2}/>
+  </button>
 }
 
 // Makes a change that a button asks for, or says why it can't be made. Returns whether it was.

@@ -1,11 +1,13 @@
 // The tabs beside the stack.
 import widgets/tabs
 import ./compare { Compare }
+import ./lines_form { LinesForm }
 import ./plates_form { PlatesForm }
 
 table Panel | label: Str {
   compare   | "Compare"
   plates    | "Plates"
+  lines     | "Lines"
 }
 
 var open = Panel.compare
@@ -25,6 +27,7 @@ pub view Panels() {
       match @open {
         :compare => <Compare/>
         :plates => <PlatesForm/>
+        :lines => <LinesForm/>
       }
     </tabs.Panel>
   </section>

@@ -5,7 +5,7 @@ import ../rules/fridge { Plate }
 import ../rules/plate_edits
 import ../rules/units { Unit }
 import ../workbench
-import ./field { Field, attempt }
+import ./field { Field, RemoveButton, attempt }
 
 pub view PlatesForm() {
   <div class="form">
@@ -34,22 +34,15 @@ pub view PlatesForm() {
         <PlateFields at={at} plate={plate}/>
         <div class="buttons">
           <AddBelow name={plate.name} at={at + 1}/>
-          <button
-            class="ghost icon small"
-            aria-label="Remove {plate.name}"
-            data-tip="Remove this plate. Its attenuators move to the next."
-            on.click={
-              // The second click of a double would find the next plate in this place.
-              if event.click_count < 2 { attempt(fridge => plate_edits.remove(edit fridge, at)) }
-            }
-          >
-            <Icon name={icons.trash_2}/>
-          </button>
+          <RemoveButton
+            name={plate.name}
+            on.remove={attempt(fridge => plate_edits.remove(edit fridge, at))}
+          />
         </div>
       </div>
     }
     <p class="muted">
-      "Other load is heat that no line brings, such as radiation or an amplifier's. Cable length is from the plate above."
+      "Other load is heat that no line brings, such as radiation or an amplifier's. Cable length is from the plate above. Removing a plate moves its attenuators to the one next to it."
     </p>
   </div>
 }

@@ -51,7 +51,7 @@ test "plates are added and removed, and no attenuator is lost" {
   expect tab.texts(css(".plate")) == ["31.6 K", "10 K", "1 K", "500 mK"]
   tab.double_click("Remove Middle")
   expect mounted(tab) == ["", "10 dB", "20 dB"]
-  for name in ["Lower", "New plate", "Upper"] { tab.click("Remove {name}") }
+  for name in ["Lower", "Plate 4", "Upper"] { tab.click("Remove {name}") }
   expect mounted(tab) == ["10 dB 20 dB"]
     and tab.is_visible("A refrigerator needs at least one plate.")
 }

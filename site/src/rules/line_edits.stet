@@ -1,0 +1,27 @@
+// Adding and removing kinds of line, and their attenuators.
+import ./attenuators { Attenuator }
+import ./fridge { Fridge, max_lines }
+import ./line { Line, max_attenuators }
+import ./refusal { refuse }
+import ./names
+
+// The copy goes last. None of it is fitted yet, so it changes no load.
+pub fn duplicate(edit fridge: Fridge, kind: Size) {
+  if fridge.lines.size == max_lines { refuse("There can be at most {max_lines} kinds of line.") }
+  name = names.unused("Kind", fridge.lines.map(line => line.name))
+  fridge.lines.push(Line { ..fridge.lines[kind], name, count: 0 })
+}
+
+pub fn remove(edit fridge: Fridge, kind: Size) {
+  if fridge.lines.size == 1 { refuse("There has to be a kind of line to count.") }
+  _ = fridge.lines.remove(kind)
+}
+
+// It starts on the warmest plate, which is the likeliest to bear it.
+pub fn add_attenuator(edit line: Line) {
+  if line.attenuators.size == max_attenuators {
+    refuse("A line can have at most {max_attenuators} attenuators.")
+  }
+
+  line.attenuators.push(Attenuator { decibels: 10, plate: 0 })
+}

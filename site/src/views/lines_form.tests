@@ -1,0 +1,67 @@
+import test_tabs { css }
+import ../pages { choose, enter, mounted, open_panel, verdict }
+import ../rules/helpers { small_fridge }
+
+with test_tabs
+
+test "fitting the extra lines leaves room for none, and one more overloads the plate" {
+  tab = open_panel(small_fridge(), "Lines")
+  enter(tab, "Number fitted of Drive", "8")
+  expect verdict(tab) == "0 more Drive lines fit" and not tab.is_visible("Overloaded")
+  enter(tab, "Number fitted of Drive", "9")
+  expect tab.is_visible("Overloaded")
+}
+
+test "the signal sets the heat, and its frequency sets the noise" {
+  tab = open_panel(small_fridge(), "Lines")
+  enter(tab, "Signal of Drive", "-10")
+  expect tab.texts(css(".sources"))[2] == "Drive 27.5 µW Other 100 µW"
+  enter(tab, "Signal of Drive", "")
+  expect tab.texts(css(".sources"))[2] == "Drive 7.5 µW Other 100 µW"
+
+  // At 600 MHz, that's 3472.3/1000 + 34.230 × 0.009 + 16.869 × 0.99 photons.
+  enter(tab, "Frequency of Drive", "600 MHz")
+  tab.click("Compare")
+  expect tab.has_text(css("tr:has(.now)"), "20.5")
+}
+
+test "a line's fields refuse what can't be" {
+  tab = open_panel(small_fridge(), "Lines")
+  enter(tab, "Name of Drive", "  ")
+  enter(tab, "Number fitted of Drive", "2.5")
+  enter(tab, "Signal of Drive", "1 mW")
+  enter(tab, "Frequency of Drive", "0")
+  enter(tab, "Size of attenuator 1", "3.25")
+  expect tab.count(css(".problem")) == 5 and tab.is_disabled("Undo")
+  choose(tab, "Sensor")
+  expect tab.count(css(".problem")) == 0
+}
+
+test "an entry that's left half done goes to the line that it was typed for" {
+  tab = open_panel(small_fridge(), "Lines")
+  tab.type("Number fitted of Drive", "5")
+  choose(tab, "Sensor")
+  expect tab.texts(css(".kinds small")) == ["5 fitted", "3 fitted"]
+}
+
+test "attenuators are added, sized, moved and removed" {
+  tab = open_panel(small_fridge(), "Lines")
+  tab.click("Add an attenuator")
+  enter(tab, "Size of attenuator 3", "0.5")
+  expect mounted(tab) == ["0.5 dB", "10 dB", "20 dB"]
+  tab.type("Plate for attenuator 3", "Middle")
+  tab.type("Last plate for Drive", "Middle")
+  expect mounted(tab) == ["", "10 dB 20 dB 0.5 dB"]
+    and tab.is_visible("Attenuators, 30.5 dB in all")
+  tab.double_click("Remove attenuator 1")
+  expect mounted(tab) == ["", "20 dB 0.5 dB"]
+}
+
+test "a kind is copied with none fitted, and the last kind can't be removed" {
+  tab = open_panel(small_fridge(), "Lines")
+  tab.click("Copy as a new kind")
+  expect verdict(tab) == "6 more Kind 3 lines fit"
+  for name in ["Kind 3", "Sensor", "Drive"] { tab.click("Remove {name}") }
+  expect tab.texts(css(".kinds strong")) == ["Drive"]
+  expect tab.is_visible("There has to be a kind of line to count.")
+}
