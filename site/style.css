@@ -51,6 +51,8 @@ main {
 .form h3 { margin-top: 0.4rem; font-size: 0.95rem; }
 .form label { gap: 0.1rem; min-width: 0; }
 .form input, .form select { width: 100%; min-width: 0; }
+.shelf { display: flex; flex-wrap: wrap; align-items: center; gap: 0.5rem; }
+.form .shelf select { flex: 1 1 12rem; width: auto; font-weight: 650; }
 .record { display: grid; grid-template-columns: minmax(0, 1fr) auto; align-items: start; gap: 0.25rem; }
 .record .buttons { display: flex; min-width: var(--buttons-width, 0); padding-top: 1.45rem; }
 .fields { display: grid; grid-template-columns: repeat(auto-fit, minmax(6.5rem, 1fr)); align-items: end; gap: 0.4rem; }

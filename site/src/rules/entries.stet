@@ -3,6 +3,7 @@
 import unicode
 import ./attenuators { Decibels, Rating }
 import ./names { Name }
+import ./cable { Diameter, Strands }
 import ./conductivity { Kelvin }
 import ./fridge { Capacity, Length, OtherLoad }
 import ./line { Count }
@@ -49,6 +50,14 @@ pub fn frequency(typed: Str, previous: F64) -> Gigahertz {
 pub fn rating(typed: Str) -> Rating {
   exact = Decibels.read(quantity(typed, :decibels).without_exponent()) else 0
   Rating.of(exact) else refuse("Enter 0.1 to 60 dB, in whole tenths.")
+}
+
+pub fn diameter(typed: Str) -> Diameter {
+  Diameter.of(quantity(typed, :millimeters)) else refuse("Enter 0.001 to 20 mm.")
+}
+
+pub fn strands(typed: Str) -> Strands {
+  Strands.of(typed.trim().to_int() else 0) else refuse("Enter a whole number from 1 to 100.")
 }
 
 fn quantity(typed: Str, unit: Unit, previous: F64 = 1.0) -> F64 {

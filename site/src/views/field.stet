@@ -54,6 +54,19 @@ pub view Choice(label: Str, of: Str, names: [Text], chosen: Size, on.choose: Siz
   </label>
 }
 
+// Picks which cable or material is being edited, and has the buttons that copy and remove it.
+pub view Shelf(noun: Str, names: [Text], chosen: Size, on.choose: Size, on.duplicate, on.remove) {
+  <div class="shelf">
+    <select aria-label="The {noun} to edit" value={chosen} on.change={on.choose(value)}>
+      for at, name in names key at { <option value={at}>{name}</option> }
+    </select>
+    <button class="small" on.click={on.duplicate()}>
+      <Icon name={icons.copy_plus}/>"Copy as a new {noun}"
+    </button>
+    <RemoveButton name={names[chosen]} on.remove={on.remove()}/>
+  </div>
+}
+
 // Rows are known by their positions, so the second click of a double would remove the next one too.
 pub view RemoveButton(name: Str, on.remove) {
   <button

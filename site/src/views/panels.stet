@@ -1,5 +1,6 @@
 // The tabs beside the stack.
 import widgets/tabs
+import ./cables_form { CablesForm }
 import ./compare { Compare }
 import ./lines_form { LinesForm }
 import ./plates_form { PlatesForm }
@@ -8,6 +9,7 @@ table Panel | label: Str {
   compare   | "Compare"
   plates    | "Plates"
   lines     | "Lines"
+  cables    | "Cables"
 }
 
 var open = Panel.compare
@@ -28,6 +30,7 @@ pub view Panels() {
         :compare => <Compare/>
         :plates => <PlatesForm/>
         :lines => <LinesForm/>
+        :cables => <CablesForm/>
       }
     </tabs.Panel>
   </section>
