@@ -1,5 +1,6 @@
 // The heat that cables conduct from plate to plate, and where that takes more than a table gives.
 import ./cable { Cable }
+import ./conductivity { Kelvin }
 import ./fridge { Fridge }
 import ./heat { Femtowatts }
 
@@ -8,6 +9,11 @@ pub data Conducted { tabled: Femtowatts, extended: Femtowatts }
 
 // A material's table doesn't cover the cables that come down to these plates.
 pub data Warning { material: Size, plates: List<Size> }
+
+// Returns the coldest and the warmest temperature of the cables that a warning is about.
+pub fn Warning.span(self, fridge: Fridge) -> (Kelvin, Kelvin) {
+  (fridge.plates[@plates[@plates.size - 1]].kelvin, fridge.kelvin_above(@plates[0]))
+}
 
 fn is_covered(fridge: Fridge, material: Size, plate: Size) -> Bool {
   fridge.materials[material].table.covers(fridge.plates[plate].kelvin, fridge.kelvin_above(plate))

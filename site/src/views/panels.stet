@@ -3,6 +3,7 @@ import widgets/tabs
 import ./cables_form { CablesForm }
 import ./compare { Compare }
 import ./lines_form { LinesForm }
+import ./materials_form { MaterialsForm }
 import ./plates_form { PlatesForm }
 
 table Panel | label: Str {
@@ -10,6 +11,7 @@ table Panel | label: Str {
   plates    | "Plates"
   lines     | "Lines"
   cables    | "Cables"
+  materials | "Materials"
 }
 
 var open = Panel.compare
@@ -31,6 +33,7 @@ pub view Panels() {
         :plates => <PlatesForm/>
         :lines => <LinesForm/>
         :cables => <CablesForm/>
+        :materials => <MaterialsForm/>
       }
     </tabs.Panel>
   </section>

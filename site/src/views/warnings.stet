@@ -26,8 +26,7 @@ pub view Warnings() {
 
 fn describe(fridge: Fridge, warning: Warning) -> Text {
   material = fridge.materials[warning.material]
-  warm = fridge.kelvin_above(warning.plates[0])
-  cold = fridge.plates[warning.plates[warning.plates.size - 1]].kelvin
+  (cold, warm) = warning.span(fridge)
   var ends = List<Text>()
   if cold < material.table.coldest() { ends.push(step(material.table.coldest(), "down", cold)) }
   if warm > material.table.warmest() { ends.push(step(material.table.warmest(), "up", warm)) }

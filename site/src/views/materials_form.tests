@@ -1,0 +1,49 @@
+import test_tabs { BrowserTab, css }
+import ../pages { enter, open_panel }
+import ../rules/helpers { small_fridge }
+
+with test_tabs
+
+fn use_table(tab: BrowserTab, material: Str, text: Str) {
+  tab.type("Table of {material}", text)
+  tab.click("Use this table")
+}
+
+test "the chart draws the table, and dashes its extension" {
+  tab = open_panel(small_fridge(), "Materials")
+
+  // Both axes run from 0.1 to 100, over 54 to 500 and over 206 to 26.
+  expect tab.attribute(css(".tabled"), "points") == "202.7,146 500,26"
+  expect tab.attribute(css(".guess"), "points") == "157.9,164.1 202.7,146"
+}
+
+test "a longer table changes the loads and ends the warning, until it's undone" {
+  tab = open_panel(small_fridge(), "Materials")
+  use_table(tab, "Alloy", "100\t200\n0.5\t1")
+  expect tab.texts(css(".sum b")) == ["995 mW", "6.75 mW", "315 µW"]
+  expect tab.count(css(".extensions, .guess")) == 0
+  tab.click("Undo")
+  expect tab.value("Table of Alloy") == "1         1\n100       100"
+  expect tab.is_visible(css(".extensions"))
+}
+
+test "a table with a mistake stays to be mended, and changes nothing" {
+  tab = open_panel(small_fridge(), "Materials")
+  use_table(tab, "Alloy", "1 1\n100")
+  expect tab.texts(css(".problem"))
+    == ["Line 2 should have two numbers, as in 4 0.27. The figures still use the last table."]
+  expect tab.value("Table of Alloy") == "1 1\n100" and tab.is_disabled("Undo")
+}
+
+test "a table that's left without pressing the button goes to its own material" {
+  tab = open_panel(small_fridge(), "Materials")
+  tab.click("Copy as a new material")
+  enter(tab, "Name of Material 2", "Copper")
+  tab.type("Table of Copper", "1 80\n4 320")
+  tab.type("The material to edit", "Alloy")
+  expect tab.value("Table of Alloy") == "1         1\n100       100"
+  tab.click("Remove Alloy")
+  expect tab.is_visible("Alloy can't be removed while Wire is made of it.")
+  tab.type("The material to edit", "Copper")
+  expect tab.value("Table of Copper") == "1         80\n4         320"
+}
