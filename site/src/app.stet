@@ -4,6 +4,7 @@ import widgets/shortcuts
 import widgets/toasts
 import widgets/tooltips
 import ./views/answer { Answer }
+import ./views/ledger { Ledger }
 import ./views/panels { Panels }
 import ./views/stack { Stack }
 import ./views/toolbar { Toolbar }
@@ -28,6 +29,7 @@ view Page() {
       <Stack/>
       <Panels/>
     </div>
+    <Ledger/>
     <toasts.ToastList/>
     <tooltips.Tooltips/>
   </main>

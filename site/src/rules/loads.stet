@@ -43,6 +43,10 @@ pub fn LineHeat.total(self) -> Femtowatts { @conduction + @extended + @attenuato
 
 pub fn PlateLoad.total(self) -> Femtowatts { @shares.sum(share => share.heat) }
 
+pub fn PlateLoad.from(self, source: Source) -> Femtowatts {
+  @shares.first_where(share => share.source == source)?.heat else 0
+}
+
 // The part of the load that rests on conductivities from beyond their tables.
 pub fn PlateLoad.extended(self) -> Femtowatts {
   @shares.filter(share => share.source is :line(_, :extended)).sum(share => share.heat)

@@ -39,8 +39,8 @@ pub view Gauge(plate: Size, span: Span) {
           <li class="kind-{kind}">"{line.name} {units.watts(amount)}"</li>
         }
       }
-      if load.shares.first() is some(share) and share.source is :other {
-        <li>"Other {units.watts(share.heat)}"</li>
+      if load.from(:other) > 0 {
+        <li>"Other {units.watts(load.from(:other))}"</li>
       }
     </ul>
   </div>
