@@ -14,6 +14,7 @@ main {
 .masthead { display: flex; flex-wrap: wrap; align-items: center; justify-content: space-between; gap: 0.5rem 1rem; }
 .masthead hgroup { display: flex; flex-wrap: wrap; align-items: baseline; gap: 0 1rem; }
 .masthead h1 { margin: 0; font-size: 1.25rem; }
+.masthead .toolbar { gap: 0.1rem; }
 .masthead p { margin: 0; color: var(--muted-foreground); }
 
 /* Each kind of line has a color, by its position. Warm colors are kept for the plates and for warnings. */

@@ -9,6 +9,7 @@ import ./views/panels { Panels }
 import ./views/stack { Stack }
 import ./views/toolbar { Toolbar }
 import ./views/warnings { Warnings }
+import ./workbench
 
 view Page() {
   var keys = shortcuts.Listener()
@@ -23,6 +24,11 @@ view Page() {
       </hgroup>
       <Toolbar/>
     </header>
+    if workbench.is_unreadable {
+      <p class="alert danger" role="alert">
+        "What this browser had saved can't be read, so this is the example."
+      </p>
+    }
     <Answer/>
     <Warnings/>
     <div class="workspace">

@@ -30,6 +30,7 @@ pub live headrooms = List.filled_by(@fridge.lines.size, each => {
 
 pub live answer = @headrooms[@kind]
 
+pub live is_unreadable = @saved.is_unreadable
 pub live can_undo = @history.can_undo()
 pub live can_redo = @history.can_redo()
 

@@ -12,7 +12,7 @@ pub view Field(
   label: Str,
   of: Str,
   text: Text,
-  enter: pure fn(edit Fridge, Str) fails Refusal,
+  enter: fn(edit Fridge, Str) fails Refusal,
   ...input,
 ) {
   var problem: Text? = none

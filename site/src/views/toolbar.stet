@@ -1,6 +1,12 @@
 // The buttons that act on the whole refrigerator.
+import browser
 import icons { Icon }
+import json
+import uploads
 import widgets/shortcuts { Command }
+import widgets/toasts
+import ../rules/example
+import ../rules/fridge { Fridge }
 import ../workbench
 
 pub type Step = undo | redo
@@ -17,6 +23,32 @@ pub fn take_step(step: Step) {
   }
 }
 
+fn save_file() {
+  Files.download(File([json.pretty(json.encode(workbench.fridge))], "refrigerator.json"))
+}
+
+action open_file(file: File) {
+  queue if running
+
+  text = await Files.read_text(file) else ""
+  opened = json.decode<Fridge>(text) catch error {
+    toasts.show(
+      "That isn't a refrigerator that this page can read: {error}",
+      kind: :error,
+      duration: 12s,
+    )
+    return
+  }
+
+  start_from(opened, "The file is open.")
+}
+
+fn start_from(other: Fridge, news: Str) {
+  if other == workbench.fridge { return toasts.show("That's what you have already.") }
+  workbench.change(fridge => fridge = other)
+  toasts.show("{news} Undo brings back what you had.")
+}
+
 pub view Toolbar() {
   <div class="row toolbar">
     <button class="ghost small" disabled={not workbench.can_undo} on.click={workbench.undo()}>
@@ -24,6 +56,23 @@ pub view Toolbar() {
     </button>
     <button class="ghost small" disabled={not workbench.can_redo} on.click={workbench.redo()}>
       <Icon name={icons.redo_2}/>"Redo"
+    </button>
+    <uploads.FileButton
+      class="ghost small"
+      accept=".json"
+      multiple={false}
+      on.files={for file in value { open_file(file) }}
+    >
+      <Icon name={icons.folder_open}/>"Open"
+    </uploads.FileButton>
+    <button class="ghost small" on.click={save_file()}>
+      <Icon name={icons.download}/>"Download"
+    </button>
+    <button
+      class="ghost small"
+      on.click={start_from(example.refrigerator(), "This is the example.")}
+    >
+      <Icon name={icons.rotate_ccw}/>"Reset"
     </button>
   </div>
 }

@@ -1,0 +1,46 @@
+import test_tabs { BrowserTab, css, open_blank_tab, open_tab }
+import ../pages { choose, open_with, verdict }
+import ../rules/helpers { small_fridge }
+
+with test_tabs
+
+fn open_text(tab: BrowserTab, text: Str) {
+  tab.add_file("fridge.json", "application/json", text.bytes)
+  tab.type(css("input[type=file]"), "fridge.json")
+}
+
+test "a downloaded file opens in another browser, in place of more lines and plates" {
+  first = open_with(small_fridge())
+  first.click("Download")
+  [download] = first.downloads() else panic("there's one download")
+
+  tab = open_tab("/", browser: "other")
+  choose(tab, "DC bias")
+  open_text(tab, download.text())
+  expect verdict(tab) == "25 more Sensor lines fit"
+  tab.click("Undo")
+  expect verdict(tab) == "896 more DC bias lines fit"
+}
+
+test "a file that makes no sense is refused with the reason, and changes nothing" {
+  tab = open_tab("/")
+  open_text(tab, json.encode(small_fridge()).replace(`"top":100`, `"top":5`))
+  expect tab.has_text(css(".toast"), "each colder than the one above")
+  expect verdict(tab) == "42 more Drive lines fit" and tab.is_disabled("Undo")
+}
+
+test "a reset brings back the example, and one Undo takes it back even if it was pressed twice" {
+  tab = open_with(small_fridge())
+  tab.click("Reset")
+  tab.click("Reset")
+  expect verdict(tab) == "42 more Drive lines fit"
+  tab.click("Undo")
+  expect verdict(tab) == "6 more Drive lines fit"
+}
+
+test "the page says so if it can't read what was saved" {
+  tab = open_blank_tab()
+  tab.store(:local, "refrigerator", `{"top":`)
+  tab.visit("/")
+  expect tab.is_visible("What this browser had saved can't be read, so this is the example.")
+}
