@@ -11,10 +11,12 @@ main {
   padding: 1rem clamp(0.75rem, 2.5vw, 2rem) 3rem;
 }
 
+/* A name may be one long word. */
+h2, h3, p, label, .kinds strong { overflow-wrap: anywhere; }
+
 .masthead { display: flex; flex-wrap: wrap; align-items: center; justify-content: space-between; gap: 0.5rem 1rem; }
 .masthead hgroup { display: flex; flex-wrap: wrap; align-items: baseline; gap: 0 1rem; }
 .masthead h1 { margin: 0; font-size: 1.25rem; }
-.masthead .toolbar { gap: 0.1rem; }
 .masthead p { margin: 0; color: var(--muted-foreground); }
 
 /* Each kind of line has a color, by its position. Warm colors are kept for the plates and for warnings. */
@@ -40,8 +42,8 @@ main {
 .heat.extra { background: color-mix(in oklab, var(--line) 14%, transparent); outline: 1px dashed var(--line); outline-offset: -1px; }
 .swatch { display: inline-block; width: 0.9rem; height: 0.7rem; margin-right: 0.35rem; border-radius: 2px; vertical-align: -1px; }
 
-.workspace { display: grid; grid-template-columns: minmax(0, 6fr) minmax(0, 5fr); align-items: start; gap: 1.5rem; }
-@media (width < 62rem) {
+.workspace { display: grid; grid-template-columns: minmax(0, 6fr) minmax(34rem, 5fr); align-items: start; gap: 1.5rem; }
+@media (width < 66rem) {
   .workspace { grid-template-columns: minmax(0, 1fr); }
 }
 
@@ -50,7 +52,7 @@ main {
 .form { display: grid; grid-template-columns: minmax(0, 1fr); gap: 0.8rem; }
 .form p, .form h3 { margin: 0; }
 .form h3 { margin-top: 0.4rem; font-size: 0.95rem; }
-.form label { gap: 0.1rem; min-width: 0; }
+.form label { grid-template-columns: minmax(0, 1fr); gap: 0.1rem; min-width: 0; }
 .form input, .form select { width: 100%; min-width: 0; }
 .shelf { display: flex; flex-wrap: wrap; align-items: center; gap: 0.5rem; }
 .form .shelf select { flex: 1 1 12rem; width: auto; font-weight: 650; }
@@ -59,9 +61,13 @@ main {
 .fields { display: grid; grid-template-columns: repeat(auto-fit, minmax(6.5rem, 1fr)); align-items: end; gap: 0.4rem; }
 .wide-fields { grid-template-columns: repeat(auto-fit, minmax(13rem, 1fr)); }
 .fields .caption { padding-bottom: 0.45rem; }
-.problem { grid-column: 1 / -1; order: 1; color: var(--destructive); font-size: 0.85rem; overflow-wrap: anywhere; }
+.problem { grid-column: 1 / -1; order: 1; color: var(--destructive); font-size: 0.85rem; }
 
 .record:has(.plate-fields) { --buttons-width: 3.6rem; }
 @media (width >= 36rem) {
   .plate-fields { grid-template-columns: minmax(0, 1.6fr) repeat(4, minmax(0, 1fr)); }
+}
+@media (width < 36rem) {
+  .plate-fields > :first-child { grid-column: 1 / -1; }
+  .record:has(.plate-fields) { padding-bottom: 0.8rem; border-bottom: 1px solid var(--border); }
 }

@@ -5,6 +5,7 @@ import widgets/toasts
 import widgets/tooltips
 import ./views/answer { Answer }
 import ./views/ledger { Ledger }
+import ./views/method { Method }
 import ./views/panels { Panels }
 import ./views/stack { Stack }
 import ./views/toolbar { Toolbar }
@@ -36,6 +37,7 @@ view Page() {
       <Panels/>
     </div>
     <Ledger/>
+    <Method/>
     <toasts.ToastList/>
     <tooltips.Tooltips/>
   </main>

@@ -1,5 +1,10 @@
 import test_tabs { css, open_tab }
-import ./pages { choose, open_with, verdict }
+import ./pages { choose, open_panel, open_with, verdict }
+import ./rules/attenuators { Attenuator, Decibels }
+import ./rules/example
+import ./rules/fridge { Fridge }
+import ./rules/line { Line }
+import ./rules/plate_edits
 import ./rules/helpers { small_fridge, table_of }
 
 with test_tabs
@@ -9,6 +14,10 @@ test "the first visit answers for the example" {
   tab = open_tab("/")
   expect verdict(tab) == "42 more Drive lines fit"
   expect tab.texts(css(".kinds .spare")) == ["+42", "+59", "+925", "+896"]
+  expect tab.texts(css(".extensions li")) == [
+    "Stainless steel, Phosphor bronze and PTFE, from 100 mK down to 20 mK.",
+    "Cupronickel and Niobium-titanium, from 50 mK down to 20 mK.",
+  ]
   expect tab.texts(css(".verdict p"))
     == ["Cold plate runs out first. It has 146 µW to spare, and each line brings it 3.41 µW."]
 }
@@ -44,8 +53,41 @@ test "a table that's extended gets a warning, which says how far" {
   var fridge = small_fridge()
   fridge.top = 120.0
   expect open_with(fridge).texts(css(".extensions li"))
-    == ["Alloy, from 1 K down to 500 mK and from 100 K up to 120 K"]
+    == ["Alloy, from 1 K down to 500 mK and from 100 K up to 120 K."]
 
   fridge.materials[0].table = table_of([(0.5, 0.5), (120.0, 120.0)])
   expect not open_with(fridge).is_visible(css(".extensions"))
+}
+
+// As many plates, kinds of line and attenuators as the page takes, with long names.
+fn crowded_fridge() -> Fridge {
+  var fridge = example.refrigerator()
+  for at in [0, 2, 4, 6, 8] {
+    plate_edits.insert(edit fridge, at) catch _ { panic("there's room") }
+  }
+
+  fridge.plates[8].name = "W".repeat(40)
+  fridge.lines[0].name = "Microwave drive for the second processor"
+  fridge.lines[0].attenuators =
+    List.filled_by(12, at => Attenuator { decibels: Decibels(at + 1), plate: at % 10 })
+  fridge.lines += List.filled(8, Line { ..fridge.lines[1], count: 1 })
+  fridge
+}
+
+test "every panel fits a phone, however crowded the refrigerator" {
+  set_time_limit(120s)
+  for fridge in [example.refrigerator(), crowded_fridge()] {
+    tab = open_with(fridge)
+    tab.resize(360, 740)
+    for panel in ["Compare", "Plates", "Lines", "Cables", "Materials"] {
+      tab.click(css("[role=tab]", text: panel))
+      expect not tab.overflows_horizontally(css("html"))
+    }
+  }
+}
+
+test "nothing that's pressed or typed at random breaks the page" {
+  set_time_limit(180s)
+  open_panel(small_fridge(), each("Compare", "Plates", "Lines", "Cables", "Materials"))
+    .run_random_steps(40)
 }

@@ -29,9 +29,9 @@ view Ways() {
   live listed = if @lists_all { @comparison.ways } else { present_and_best(@comparison) }
 
   <p class="muted introduction">
-    "The same "
+    "Compare {@comparison.ways.size.with_noun("way", "ways")} to spread the same "
     <b class="total">"{words.decibels(attenuators.total(workbench.line.attenuators))} dB"</b>
-    " can be spread in {@comparison.ways.size.with_noun("way", "ways")}. Warm plates can take the heat, but only cold ones quiet the noise at {Unit.gigahertz.exact(workbench.line.frequency)}. Drag an attenuator in the stack, or pick a point."
+    ". Warm plates can take the heat, but only cold ones quiet the noise at {Unit.gigahertz.exact(workbench.line.frequency)}. Drag an attenuator in the stack, or pick a point."
   </p>
   if @comparison.unmoved > 0 {
     <p class="alert">

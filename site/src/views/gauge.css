@@ -2,7 +2,7 @@
 .gauge p, .gauge ul, .gauge li, .gauge h3 { margin: 0; }
 
 .heading { display: flex; flex-wrap: wrap; align-items: baseline; justify-content: space-between; gap: 0 0.5rem; }
-h3 { font-size: 0.95rem; overflow-wrap: anywhere; }
+h3 { font-size: 0.95rem; }
 
 .room { font-size: 0.75rem; }
 .room:not(.badge) { color: var(--muted-foreground); }
@@ -17,4 +17,4 @@ h3 { font-size: 0.95rem; overflow-wrap: anywhere; }
 .guessed { display: inline-flex; align-items: center; gap: 0.25rem; margin-left: auto; color: var(--warning); }
 
 .sources { display: flex; flex-wrap: wrap; gap: 0 0.65rem; padding: 0; font-size: 0.7rem; list-style: none; }
-.sources li { color: var(--line, var(--muted-foreground)); }
+.sources li { overflow-wrap: anywhere; color: var(--line, var(--muted-foreground)); }

@@ -18,15 +18,18 @@ data Row {
 
 Row is fields.Fields
 
+// Twelve kinds of line make 52 rows. Only a paged table fits its columns to their text.
+const one_page = data_table.Query { page_size: 100 }
+
 pub view Ledger() {
   live plates = workbench.fridge.plates
-  live columns = [data_table.column("title", "Source", sortable: false, width: 290)]
+  live columns = [data_table.column("title", "Source", sortable: false, cell_class: "wrap")]
     + List.filled_by(
       @plates.size,
-      at => data_table.column("{at}", @plates[at].name, width: 130, numeric: true, has_data: false),
+      at => data_table.column("{at}", @plates[at].name, numeric: true, has_data: false),
     )
   live rows = source_rows() + sum_rows(workbench.plate_loads)
-  live table = data_table.table(@rows, row => row.id, @columns, is_paged: false)
+  live table = data_table.table(@rows, row => row.id, @columns, one_page)
 
   <section class="stack ledger">
     <h2>"Where the heat comes from"</h2>

@@ -37,14 +37,19 @@
   display: flex;
   flex-wrap: wrap;
   justify-content: center;
-  gap: 0.2rem 0.8rem;
+  gap: 0.2rem 0.7rem;
   margin: 1rem 0 0;
   padding: 0;
   color: var(--muted-foreground);
-  font-size: 0.75rem;
+  font-size: 0.72rem;
   list-style: none;
 }
 .legend li { margin: 0; }
+
+/* The stack stays in view while a long form beside it is scrolled. */
+@media (width >= 66rem) {
+  .stack-panel { position: sticky; top: 0.75rem; }
+}
 
 @media (width < 36rem) {
   .stack-panel { padding: 0.75rem 0.6rem; }

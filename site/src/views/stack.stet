@@ -52,6 +52,6 @@ view Legend() {
       <li><i class="swatch heat {cause.name}"></i>{cause.label}</li>
     }
     <li><i class="swatch heat other"></i>"Other load"</li>
-    <li><i class="swatch heat extra"></i>"The extra lines"</li>
+    <li><i class="swatch heat extra"></i>"Extra lines"</li>
   </ul>
 }

@@ -52,10 +52,10 @@ fn start_from(other: Fridge, news: Str) {
 pub view Toolbar() {
   <div class="row toolbar">
     <button class="ghost small" disabled={not workbench.can_undo} on.click={workbench.undo()}>
-      <Icon name={icons.undo_2}/>"Undo"
+      <Icon name={icons.undo_2}/><span class="word">"Undo"</span>
     </button>
     <button class="ghost small" disabled={not workbench.can_redo} on.click={workbench.redo()}>
-      <Icon name={icons.redo_2}/>"Redo"
+      <Icon name={icons.redo_2}/><span class="word">"Redo"</span>
     </button>
     <uploads.FileButton
       class="ghost small"

@@ -10,5 +10,5 @@
 }
 .extensions :global(svg) { margin-top: 0.2rem; color: var(--warning); }
 strong { color: var(--warning); }
-ul { display: flex; flex-wrap: wrap; gap: 0 1.5rem; margin: 0; padding: 0; list-style: none; }
+ul { display: flex; flex-wrap: wrap; gap: 0 0.75rem; margin: 0; padding: 0; list-style: none; }
 li { margin: 0; }

@@ -16,21 +16,32 @@ pub view Warnings() {
         "Some of this heat is a guess, since conductivity is extended beyond its table."
       </strong>
       <ul>
-        for warning in workbench.warnings key warning.material {
-          <li>{describe(workbench.fridge, warning)}</li>
+        for extent, materials in by_extent(workbench.fridge, workbench.warnings) {
+          <li>"{words.listed(materials)}, {extent}."</li>
         }
       </ul>
     </div>
   </aside>
 }
 
-fn describe(fridge: Fridge, warning: Warning) -> Text {
+// Materials that are extended equally far share a sentence.
+fn by_extent(fridge: Fridge, warnings: [Warning]) -> Map<Text, List<Text>> {
+  var groups = Map<Text, List<Text>>()
+  for warning in warnings {
+    groups.get_or_insert(extent_of(fridge, warning), [])
+      .push(fridge.materials[warning.material].name)
+  }
+
+  groups
+}
+
+fn extent_of(fridge: Fridge, warning: Warning) -> Text {
   material = fridge.materials[warning.material]
   (cold, warm) = warning.span(fridge)
   var ends = List<Text>()
   if cold < material.table.coldest() { ends.push(step(material.table.coldest(), "down", cold)) }
   if warm > material.table.warmest() { ends.push(step(material.table.warmest(), "up", warm)) }
-  "{material.name}, {words.listed(ends)}"
+  words.listed(ends)
 }
 
 fn step(from: F64, direction: Str, to: F64) -> Text {

@@ -30,7 +30,13 @@ pub view WaysTable(ways: [Way], on.pick: Way) {
   live table =
     data_table.table(@rows, row => row.spread, @columns, default_sort: "noise", is_paged: false)
 
-  <data_table.Table table={@table} label="Ways" class="ways" style.max-height="22rem">
+  <data_table.Table
+    table={@table}
+    label="Ways"
+    class="ways"
+    class.in-pane={workbench.line.reach() > 5}
+    style.max-height="22rem"
+  >
     view cell(row, field) {
       way = ways.get(row.position) else return
       match field {

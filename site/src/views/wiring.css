@@ -15,10 +15,11 @@
   gap: 3px;
   min-width: 0;
   padding: 0.3rem 0;
+  container-type: inline-size;
   opacity: 0.6;
   transition: flex 0.25s, opacity 0.25s;
 }
-.bundle.chosen { flex: 1.6 0 4.6rem; opacity: 1; }
+.bundle.chosen { flex: 1.6 0 4.6rem; container-type: normal; opacity: 1; }
 
 .strands {
   position: absolute;
@@ -30,9 +31,8 @@
 
 /* Heat is seen to run down the chosen lines. */
 .chosen:not(.unfitted) .strands {
-  background: linear-gradient(var(--line) 55%, #ffd9a0 88%, #fff 96%, var(--line)) 0 0 / 100% 100%;
+  background: linear-gradient(var(--line) 55%, #ffd9a0 88%, #fff 96%, var(--line)) 0 0 / 100% 4.85rem;
   mask: repeating-linear-gradient(90deg, #000 0 2px, #0000 2px 5px);
-  background-size: 100% 4.85rem;
 }
 @media (prefers-reduced-motion: no-preference) {
   .chosen .strands { animation: run-down 2.6s linear infinite; }
@@ -75,4 +75,9 @@
   background: #101a2e;
   font-size: 0.68rem;
   text-align: center;
+}
+
+/* Where there's no room for its size, an attenuator is a plain block. */
+@container (width < 1.1rem) {
+  .attenuator { background: var(--line); color: transparent; }
 }
