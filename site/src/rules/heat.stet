@@ -1,5 +1,5 @@
 // Heat is counted in whole femtowatts, so that totals are exact and the number of lines that fit
-// never hangs on how a sum was rounded. The thinnest wire brings many thousands of them.
+// never hangs on how a sum was rounded. A real wire brings many thousands of them.
 
 pub type Femtowatts = i128 where it >= 0
 

@@ -44,3 +44,24 @@ test "the page says so if it can't read what was saved" {
   tab.visit("/")
   expect tab.is_visible("What this browser had saved can't be read, so this is the example.")
 }
+
+test "every panel follows when Undo brings back a smaller refrigerator" {
+  tab = open_with(small_fridge())
+  tab.click("Reset")
+  choose(tab, "DC bias")
+  for (panel, choice, name) in [
+    ("Cables", "cable", "Bronze loom, 24 wires"),
+    ("Materials", "material", "PTFE"),
+  ] {
+    tab.click(panel)
+    tab.type("The {choice} to edit", name)
+  }
+
+  for panel in ["Compare", "Plates", "Lines", "Cables", "Materials"] {
+    tab.click(panel)
+    tab.click("Undo")
+    expect verdict(tab) == "25 more Sensor lines fit" and not tab.has_text(css("main"), "Mixing")
+    tab.click("Redo")
+    expect tab.has_text(css("main"), "Mixing")
+  }
+}

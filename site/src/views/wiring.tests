@@ -1,5 +1,5 @@
 import test_tabs { BrowserTab, css, open_tab }
-import ../pages { mounted, open_with, verdict }
+import ../pages { choose, mounted, open_with, verdict }
 import ../rules/helpers { small_fridge }
 
 with test_tabs
@@ -42,4 +42,19 @@ test "another tab's move shows here, and can't be erased by Undo" {
   drag_to_top(tab, "10 dB")
   drag_to_top(open_tab("/"), "20 dB")
   expect mounted(tab) == ["10 dB 20 dB", "", ""] and tab.is_disabled("Undo")
+}
+
+test "an attenuator that's lifted and then left doesn't move one of another kind" {
+  tab = open_tab("/")
+  tab.click(css(".mounts[aria-label='4 K plate'] button"))
+  choose(tab, "Flux")
+  tab.click(css(".mounts[aria-label='Cold plate']"))
+  expect mounted(tab) == ["", "20 dB", "10 dB", "", ""] and tab.is_disabled("Undo")
+}
+
+test "an attenuator is moved by a tap on its handle and another on its new plate" {
+  tab = open_tab("/")
+  tab.click(css(".mounts[aria-label='4 K plate'] button"))
+  tab.click(css(".mounts[aria-label='Still']"))
+  expect mounted(tab) == ["", "", "20 dB", "10 dB 10 dB", "20 dB"]
 }
