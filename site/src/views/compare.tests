@@ -65,3 +65,15 @@ test "the page says when it hasn't tried every way, or has none to try" {
   choose(tab, "Sensor")
   expect tab.has_text(css(".empty"), "Sensor lines have no attenuators")
 }
+
+test "both a roomier and a quieter way are suggested, for whichever kind is chosen" {
+  var fridge = small_fridge()
+  fridge.lines[0].spread([0, 2])
+  fridge.lines.reverse()
+  tab = open_with(fridge)
+  choose(tab, "Drive")
+  expect tab.texts(css(".suggestion small"))
+    == ["0 / 20 / 10 dB: +10 lines, 1.8 photons", "0 / 10 / 20 dB: +6 lines, 1.65 photons"]
+  tab.click(css(".suggestion strong", text: "Most lines for no more noise"))
+  expect verdict(tab) == "10 more Drive lines fit"
+}

@@ -1,6 +1,10 @@
+import json
 import test_tabs { css }
 import ../pages { choose, enter, mounted, open_panel, verdict }
+import ../rules/attenuators { Attenuator }
+import ../rules/fridge { Fridge }
 import ../rules/helpers { small_fridge }
+import ../rules/line { Line }
 
 with test_tabs
 
@@ -64,4 +68,29 @@ test "a kind is copied with none fitted, and the last kind can't be removed" {
   for name in ["Kind 3", "Sensor", "Drive"] { tab.click("Remove {name}") }
   expect tab.texts(css(".kinds strong")) == ["Drive"]
   expect tab.is_visible("There has to be a kind of line to count.")
+}
+
+test "the form changes only the chosen kind" {
+  tab = open_panel(small_fridge(), "Lines")
+  choose(tab, "Sensor")
+  enter(tab, "Number fitted of Sensor", "7")
+  enter(tab, "Signal of Sensor", "-20")
+  enter(tab, "Frequency of Sensor", "2")
+  tab.type("Last plate for Sensor", "Lower")
+  tab.click("Add an attenuator")
+  enter(tab, "Size of attenuator 1", "3")
+  tab.type("Plate for attenuator 1", "Lower")
+  enter(tab, "Name of Sensor", "Pump")
+
+  pump = Line {
+    name: "Pump",
+    count: 7,
+    cables: [0, 0, 0],
+    attenuators: [Attenuator { decibels: 3, plate: 2 }],
+    signal: -20.0,
+    frequency: 2.0,
+  }
+
+  saved = json.decode<Fridge>(tab.stored(:local, "refrigerator") else "")
+  expect saved.lines == [small_fridge().lines[0], pump]
 }

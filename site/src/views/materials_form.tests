@@ -47,3 +47,9 @@ test "a table that's left without pressing the button goes to its own material" 
   tab.type("The material to edit", "Copper")
   expect tab.value("Table of Copper") == "1         80\n4         320"
 }
+
+test "the chart also dashes an extension above the table" {
+  tab = open_panel(small_fridge(), "Materials")
+  use_table(tab, "Alloy", "0.5 0.5\n10 10\n50 10")
+  expect tab.attribute(css(".guess"), "points") == "455.2,26 500,26"
+}

@@ -63,3 +63,11 @@ test "a line is drawn only as far as it reaches" {
   tab = open_with(small_fridge())
   expect tab.count(css(".kind-0 .strands")) == 3 and tab.count(css(".kind-1 .strands")) == 2
 }
+
+test "the extra lines in a bar are of the chosen kind" {
+  tab = open_with(small_fridge())
+  choose(tab, "Sensor")
+  extra = css("[aria-label='Load on Middle'] .extra")
+  expect tab.attribute(extra, "data-tip") == "25 more would add 12.4 mW"
+  expect tab.texts(css(".attenuator")) == ["10", "20"]
+}

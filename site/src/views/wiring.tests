@@ -58,3 +58,12 @@ test "an attenuator is moved by a tap on its handle and another on its new plate
   tab.click(css(".mounts[aria-label='Still']"))
   expect mounted(tab) == ["", "", "20 dB", "10 dB 10 dB", "20 dB"]
 }
+
+test "a move changes only the chosen kind" {
+  tab = open_tab("/")
+  choose(tab, "Flux")
+  tab.drag(css(".mounts li", text: "10 dB"), css(".mounts[aria-label='Cold plate']"))
+  expect mounted(tab) == ["", "20 dB", "", "10 dB", ""]
+  choose(tab, "Drive")
+  expect mounted(tab) == ["", "20 dB", "", "10 dB 10 dB", "20 dB"]
+}
