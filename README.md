@@ -1,12 +1,82 @@
 # Heat Down the Wires
 
-A web page, written in Stet. Its tests and `stet run` need Node 22.15 or later.
+A wiring calculator for a dilution refrigerator. It totals the heat that each cable brings to each
+plate, says how many more lines fit, and compares ways of spreading the attenuators. It runs in the
+browser with no server. It's written in Stet, whose pages are experimental, and has only been tried
+in Chromium.
 
-    stet run --watch    # serves it at http://127.0.0.1:8080, and shows each change that you save
-    stet test           # checks the code and runs its tests
+    stet run --watch    # serves it at http://127.0.0.1:8080, and needs Node 22.15 or later
+    stet prove          # proves the claims
+    stet test           # runs the tests, some of them in Chromium
     stet release        # writes the site to site/dist
 
-- site/ is the page. There, src/app.stet is its code, src/app.tests has its tests, index.html has its title and style.css has its styles.
-- `stet new src server` adds a server, if you need one. `stet run --watch` then serves the app at http://127.0.0.1:8081, and the release is out/main.
-- package.stet limits what the page can access.
-- AGENTS.md has instructions for coding agents. `stet doc first page` prints the guide to the language and to pages.
+## Using it
+
+- **Choose a kind of line** at the top. The large number is how many more of that kind fit.
+- **Read the stack.** Each bar is a plate's capacity, filled by source. The dashed part is what the
+  extra lines would take. The table at the foot of the page has the same heat in figures.
+- **Drag an attenuator** to another plate, or press its handle and use the arrow keys. **Compare**
+  plots the ways of spreading them, as extra lines against thermal noise, and lists the best.
+- **Enter your own refrigerator** under Plates, Lines, Cables and Materials. A field takes a unit,
+  as in `20 mK` or `19 uW`, and a conductivity table can be pasted from a spreadsheet.
+
+Your work is kept in the browser, and Download and Open move it as a file. Any change can be undone
+until the page is reloaded, or another tab makes one. The example's figures and tables are typical
+ones, and aren't taken from any maker's data sheet.
+
+## The rules, and how they're checked
+
+**The number of extra lines is whole, and is set by the plate that runs out first.** Given each
+plate's capacity, its load and the heat of one line, it's proved that this many lines overload no
+plate, and that one more overloads just the plates that are named. If a plate is over its capacity
+already, it's proved that the answer says so instead. Working out those three heats is only tested,
+but for two proved steps: a signal's heat on the plates and its leftover add up to the power that
+went in, and a plate's sources add up to its other load plus the heat of all its lines.
+
+**Moving attenuators keeps their total decibels exactly the same.** Sizes are exact tenths of a
+decibel. It's proved that a line has the same attenuators and the same total after one is moved, a
+way is used, the line's end is moved, or a plate is added or removed. It's also proved that the
+decibels on the plates add up to that total in every way that's compared. That the comparison finds
+every way, and picks the best, is only tested.
+
+**Conductivity is never extended beyond its table without a visible warning.** It's proved that if
+any layer of any line spans more than its material's table, the list of warnings names that material
+and that plate. It's also proved that heat is only counted as extended where a table falls short.
+Drawing the warnings is only tested. They show under the answer, where they can't be dismissed, and
+beside each plate that they affect.
+
+That plates get colder downward, and that no line needs a missing plate, cable or material, is
+checked at every change and whenever a file is opened. The integrals, the noise, the reading of
+units and all that the page draws are only tested, mostly against a small refrigerator whose loads
+can be worked out by hand.
+
+## What the brief left open
+
+- A cable conducts its area over its length, times the integral of its conductivity. A table's
+  points are joined by power laws. Every layer is anchored at every plate, and a plate gets no
+  credit for the heat that leaks on down.
+- Beyond a table, the slope at its end goes on, kept between T⁰ and T³ below it, and between T⁰ and
+  T¹ above it.
+- A signal that gets past the attenuators heats its line's last plate. Loss in the cables, direct
+  currents and radiation aren't modeled. They can be entered as a plate's other load, which doesn't
+  grow with the number of lines.
+- Heat alone would nearly always favor the warmest plate, so ways are also compared by the thermal
+  photons that reach the line's end. A way moves the attenuators that a line has, and never splits
+  one. It applies to all the lines of that kind, whether fitted or extra.
+- If there are more than 1,500 ways, the smallest attenuators stay put, and the page says so.
+- Heat is rounded to the femtowatt, and a line that fills a plate exactly still fits. There's no
+  safety margin, and a plate's temperature doesn't change with its load.
+- There can be 10 plates, 12 kinds of line, and 12 attenuators on a line.
+
+## The code
+
+site/src/rules/ has the physics and the claims, with no vars or views. site/src/workbench.stet has
+the state, and site/src/views/ draws it.
+
+The page uses Stet's look, data tables, sortable board, code field, tabs, toasts, tooltips,
+shortcuts, file button and undo. It leaves these parts:
+
+- The data table's grid, for the plates and the conductivity tables. A plate's fields take units and
+  are checked against its neighbors, and a pasted table has to bring its own number of rows.
+- Dialogs, since a removal or a reset can be undone and so needs no question.
+- Menus and the combobox, since each choice is among a few plain names, which a select does well.
