@@ -17,6 +17,9 @@ pub fn verdict(tab: BrowserTab) -> Text {
   tab.texts(css(".verdict .figure, .verdict h2")).join(" ")
 }
 
+// How many more of each kind of line fit, such as "+42 +59 +925 +896".
+pub fn spares(tab: BrowserTab) -> Text { tab.texts(css(".kinds .spare")).join(" ") }
+
 // The chosen line's attenuators on each plate, as they're drawn.
 pub fn mounted(tab: BrowserTab) -> List<Text> { tab.texts(css(".mounts")) }
 

@@ -1,5 +1,6 @@
-import test_tabs { css }
-import ../pages { enter, mounted, open_panel, verdict }
+import test_tabs { BrowserTab, css }
+import ../pages { enter, mounted, open_panel, spares, verdict }
+import ../rules/example
 import ../rules/helpers { small_fridge }
 
 with test_tabs
@@ -54,4 +55,54 @@ test "plates are added and removed, and no attenuator is lost" {
   for name in ["Lower", "Plate 4", "Upper"] { tab.click("Remove {name}") }
   expect mounted(tab) == ["10 dB 20 dB"]
     and tab.is_visible("A refrigerator needs at least one plate.")
+}
+
+fn lengths(tab: BrowserTab, plates: [Str]) -> List<Text> {
+  plates.map(plate => tab.value("Cable length of {plate}"))
+}
+
+test "a new plate takes half the cable of the one below, and gives it back when it's removed" {
+  tab = open_panel(example.refrigerator(), "Plates")
+  tab.click("Add a plate below Still")
+  expect tab.value("Temperature of Plate 6") == "300 mK"
+  expect lengths(tab, ["Plate 6", "Cold plate"]) == ["85 mm", "85 mm"]
+  expect spares(tab) == "+47 +59 +925 +841" and tab.texts(css(".sum b"))[3] == "16.3 µW"
+  tab.click("Remove Plate 6")
+  expect lengths(tab, ["Cold plate"]) == ["170 mm"] and spares(tab) == "+42 +59 +925 +896"
+}
+
+test "Download gives the same file once a plate has been added and removed" {
+  tab = open_panel(example.refrigerator(), "Plates")
+  tab.click("Download")
+  tab.click("Add a plate below 50 K plate")
+  expect lengths(tab, ["Plate 6", "4 K plate"]) == ["145 mm", "145 mm"]
+  expect spares(tab) == "+42 +59 +768 +761"
+  tab.click("Remove Plate 6")
+  tab.click("Download")
+  [before, after] = tab.downloads() else panic("there are two downloads")
+  expect after.text() == before.text()
+}
+
+test "a plate below the top flange halves a length, and one below the last copies it" {
+  tab = open_panel(example.refrigerator(), "Plates")
+  enter(tab, "Cable length of 50 K plate", "175")
+  tab.click("Add a plate below the top flange")
+  expect lengths(tab, ["Plate 6", "50 K plate"]) == ["87.5 mm", "87.5 mm"]
+  tab.click("Remove Plate 6")
+  expect lengths(tab, ["50 K plate"]) == ["175 mm"]
+  tab.click("Add a plate below Mixing chamber")
+  expect lengths(tab, ["Mixing chamber", "Plate 6"]) == ["140 mm", "140 mm"]
+}
+
+test "a plate isn't added in less than 20 mm of cable" {
+  tab = open_panel(example.refrigerator(), "Plates")
+  enter(tab, "Cable length of Still", "19")
+  tab.click("Add a plate below 4 K plate")
+  expect tab.count(css(".plate")) == 5 and lengths(tab, ["Still"]) == ["19 mm"]
+  expect tab.is_visible(
+    "A new plate needs at least 20 mm of cable to divide, and Still has only 19 mm."
+  )
+  enter(tab, "Cable length of Still", "20")
+  tab.click("Add a plate below 4 K plate")
+  expect lengths(tab, ["Plate 6", "Still"]) == ["10 mm", "10 mm"]
 }
