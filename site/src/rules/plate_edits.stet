@@ -1,7 +1,7 @@
 // The changes to a refrigerator's plates that have to keep them in order, or that move its lines.
 import ./attenuators { are_same_parts }
 import ./conductivity { Kelvin }
-import ./fridge { Fridge, Plate, max_plates }
+import ./fridge { Fridge, Length, Plate, max_plates }
 import ./line { Line }
 import ./refusal { refuse }
 import ./units { Unit }
@@ -33,6 +33,11 @@ fn check_warmer(kelvin: Kelvin, below: Plate) {
 pub fn insert(edit fridge: Fridge, at: Size) {
   require at <= fridge.plates.size
   claim keeps_attenuators(old fridge.lines, fridge.lines)
+  claim if fails {
+    identical(fridge, old fridge)
+  } else {
+    keeps_lengths(old fridge.plates, fridge.plates, at)
+  }
 
   if fridge.plates.size == max_plates { refuse("There can be at most {max_plates} plates.") }
   warm = fridge.kelvin_above(at)
@@ -68,4 +73,41 @@ spec fn keeps_attenuators(before: [Line], after: [Line]) -> Bool {
   after.size == before.size and every kind in 0..before.size {
     are_same_parts(before[kind].attenuators, after[kind].attenuators)
   }
+}
+
+// The cable that led to each plate is as long as it was, though the plate at `added` now cuts one
+// in half.
+spec fn keeps_lengths(before: [Plate], after: [Plate], added: Size) -> Bool {
+  after.size == before.size + 1 and every at, plate in before {
+    if at == added {
+      after[at].length == plate.length / 2.0 and after[at + 1].length == plate.length / 2.0
+    } else {
+      after[if at < added { at } else { at + 1 }].length == plate.length
+    }
+  }
+}
+
+// The harm is an answer that changes though the refrigerator hasn't. Halving a length is exact in
+// binary, but the prover allows for rounding, so that one fact is required here and tested.
+pub proof fn removing_undoes_adding(fridge: Fridge, at: Size) {
+  require at <= fridge.plates.size
+  require every plate in fridge.plates { halves_exactly(plate.length) }
+  claim if after_insert(fridge, at) returns larger { after_remove(larger, at) == fridge }
+}
+
+fn halves_exactly(length: Length) -> Bool { length / 2.0 + length / 2.0 == length }
+
+// A claim can't call a function that edits its argument, so these two work on a copy.
+fn after_insert(take fridge: Fridge, at: Size) -> Fridge {
+  require at <= fridge.plates.size
+
+  insert(edit fridge, at)
+  fridge
+}
+
+fn after_remove(take fridge: Fridge, at: Size) -> Fridge {
+  require at < fridge.plates.size
+
+  remove(edit fridge, at)
+  fridge
 }

@@ -53,3 +53,48 @@ test "any run of changes is either made or refused" (steps: [(Bool, u8)]) {
     expect fridge.lines[0].attenuation().sum() == 30
   }
 }
+
+test "the two halves of any length add up to it exactly" (length: Length) {
+  expect halves_exactly(length)
+}
+
+// The length of cable from the top flange to each plate, by its name. It's in units of 2⁻⁴⁹ mm, of
+// which every Length is a whole number, so that the sums don't round.
+fn depths(fridge: Fridge) -> Map<Text, i128> {
+  var found = Map<Text, i128>(), depth: i128 = 0
+  for plate in fridge.plates {
+    depth += plate.length.ldexp(49).to_int() else panic("10,000 mm fits")
+    found[plate.name] = depth
+  }
+
+  found
+}
+
+type Places = List<u8> where it.size <= 5
+
+test "a plate added anywhere lengthens no cable, and removing it undoes it" (
+  lengths: (Length, Length, Length, Length, Length),
+  ends: (u8, u8),
+  places: Places,
+) {
+  var fridge = example.refrigerator()
+  for at, length in [lengths.0, lengths.1, lengths.2, lengths.3, lengths.4] {
+    fridge.plates[at].length = length
+  }
+
+  for kind, end in [ends.0, ends.1] {
+    fridge.lines[kind] = fridge.lines[kind].ending_at(Int(end) % 5)
+  }
+
+  for place in places {
+    at = Int(place) % (fridge.plates.size + 1)
+    larger = after_insert(fridge, at) catch _ {
+      expect at < fridge.plates.size and fridge.plates[at].length < 20.0
+      continue
+    }
+
+    for name, depth in depths(fridge) { expect depths(larger).get(name) == depth }
+    expect after_remove(larger, at) == fridge
+    fridge = larger
+  }
+}
