@@ -19,6 +19,10 @@ in Chromium.
   plots the ways of spreading them, as extra lines against thermal noise, and lists the best.
 - **Enter your own refrigerator** under Plates, Lines, Cables and Materials. A field takes a unit,
   as in `20 mK` or `19 uW`, and a conductivity table can be pasted from a spreadsheet.
+- **Add or remove a plate** under Plates. A new plate and the one below it each get half of the cable
+  length that was there. If that was under 20 mm, the plate isn't added, and the page says why. A
+  plate added below the last gets the same length as the last. Removing a plate adds its length to
+  that of the plate below, if there is one, up to the limit of 10,000 mm.
 
 Your work is kept in the browser, and Download and Open move it as a file. Any change can be undone
 until the page is reloaded, or another tab makes one. The example's figures and tables are typical
@@ -44,6 +48,13 @@ any layer of any line spans more than its material's table, the list of warnings
 and that plate. It's also proved that heat is only counted as extended where a table falls short.
 Drawing the warnings is only tested. They show under the answer, where they can't be dismissed, and
 beside each plate that they affect.
+
+**Adding a plate makes no cable longer, and removing it again leaves the refrigerator exactly as it
+was.** It's proved that a new plate cuts one length into halves, unless it's below the last, and that
+every other length stays. It's also proved that the new plate can be removed, which gives back the
+same refrigerator, and that a plate that's refused changes nothing. Two things are only tested: that
+two halves add up to the whole with no rounding, which this rule rests on, and that a plate is added
+whenever there's room for it.
 
 That plates get colder downward, and that no line needs a missing plate, cable or material, is
 checked at every change and whenever a file is opened. The integrals, the noise, the reading of

@@ -29,7 +29,8 @@ fn check_warmer(kelvin: Kelvin, below: Plate) {
 }
 
 // Makes a new plate the one at position `at`. It starts halfway between its neighbors on a
-// logarithmic scale, with the capacity of the plate that was there, or else of the last.
+// logarithmic scale, with the capacity of the plate that was there and half of its cable. Below the
+// last plate, it has that one's capacity and as much cable again.
 pub fn insert(edit fridge: Fridge, at: Size) {
   require at <= fridge.plates.size
   claim keeps_attenuators(old fridge.lines, fridge.lines)
@@ -47,11 +48,21 @@ pub fn insert(edit fridge: Fridge, at: Size) {
     refuse("There's no room there for another temperature.")
   }
 
-  model = fridge.plates[min(at, fridge.plates.size - 1)]
-  name = names.unused("Plate", fridge.plates.map(plate => plate.name))
   var plates = copy fridge.plates
+  if at < plates.size { plates[at].length = half_length(plates[at]) }
+  model = plates[min(at, plates.size - 1)]
+  name = names.unused("Plate", fridge.plates.map(plate => plate.name))
   plates.insert(at, Plate { ..model, name, kelvin: between, other_load: 0.0 })
   fridge = Fridge { ..fridge, plates, lines: fridge.lines.map(line => line.with_plate(at)) }
+}
+
+fn half_length(plate: Plate) -> Length {
+  claim fails == (plate.length < 20.0)
+
+  length = Unit.millimeters.exact(plate.length)
+  Length.of(plate.length / 2.0) else refuse(
+    "A new plate needs at least 20 mm of cable to divide, and {plate.name} has only {length}."
+  )
 }
 
 // The cables that came to the plate now run on to the next one, which so has both lengths.

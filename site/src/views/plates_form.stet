@@ -42,7 +42,13 @@ pub view PlatesForm() {
       </div>
     }
     <p class="muted">
-      "Other load is heat that no line brings, such as radiation or an amplifier's. Cable length is from the plate above. Removing a plate moves its attenuators to the one next to it."
+      "Other load is heat that no line brings, such as radiation or an amplifier's. Cable length is from the plate above."
+    </p>
+    <p class="muted">
+      "A new plate and the one below it each get half of the length that was there, which has to be at least 20 mm. A plate added below the last gets the same length as the last."
+    </p>
+    <p class="muted">
+      "Removing a plate adds its length to that of the plate below, if there is one, up to 10,000 mm. Its attenuators move to the plate next to it."
     </p>
   </div>
 }
