@@ -1,5 +1,6 @@
 import test_tabs { BrowserTab, css }
-import ../pages { enter, open_panel }
+import ../pages { enter, open_panel, spares }
+import ../rules/example
 import ../rules/helpers { small_fridge }
 
 with test_tabs
@@ -52,4 +53,28 @@ test "the chart also dashes an extension above the table" {
   tab = open_panel(small_fridge(), "Materials")
   use_table(tab, "Alloy", "0.5 0.5\n10 10\n50 10")
   expect tab.attribute(css(".guess"), "points") == "455.2,26 500,26"
+}
+
+test "a table whose heading names other units is refused, and changes no figure" {
+  rows = "20 0.0015\n100 0.008\n900 0.055"
+  (text, line) = each(
+    ("T (K)\tk (W/cm K)\n0.01\t0.00001\n4\t0.0027\n300\t0.153", 1),
+    ("T (mK), k (W/m K)\n{rows}", 1),
+    ("Supplier's steel\nT (K), k (mW/m K)\n{rows}", 2),
+  )
+  tab = open_panel(example.refrigerator(), "Materials")
+  use_table(tab, "Stainless steel", text)
+  expect spares(tab) == "+42 +59 +925 +896" and tab.is_disabled("Undo")
+  expect tab.value("Table of Stainless steel") == text
+  expect tab.texts(css(".problem")) == [
+    "Line {line} names other units. The columns must be in K and W/m·K. The figures still use the last table.",
+  ]
+}
+
+test "a table headed W/mK is taken" {
+  tab = open_panel(example.refrigerator(), "Materials")
+  expect tab.has_text(css(".extensions"), "Stainless steel")
+  use_table(tab, "Stainless steel", "T (K), k (W/mK)\n0.01 0.001\n4 0.27\n300 15.3")
+  expect spares(tab) == "+41 +59 +942 +913" and tab.count(css(".problem")) == 0
+  expect not tab.has_text(css(".extensions"), "Stainless steel")
 }
