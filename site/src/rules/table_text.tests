@@ -30,3 +30,39 @@ test "a table with a mistake is refused whole" {
     expect read(text) fails Refusal { reason }
   }
 }
+
+// Each spelling says whether it's the unit that the page works in.
+const temperature_units: List<(Text, Bool)> = [("K", true), ("kelvin", true), ("mK", false)]
+
+const conductivity_units: List<(Text, Bool)> = [
+  ("W/m·K", true),
+  ("W/m K", true),
+  ("W/mK", true),
+  ("W/(mK)", true),
+  ("W m^-1 K^-1", true),
+  ("W/cm K", false),
+  ("W/cmK", false),
+  ("W cm^-1 K^-1", false),
+  ("mW/mK", false),
+  ("mW/cm·K", false),
+  ("\u{b5}W/m K", false),
+  ("\u{3bc}W/m K", false),
+  ("uW/m K", false),
+]
+
+test "a table is taken as it's written if it's headed K and W/m·K, and is otherwise refused" {
+  (temperature, is_kelvin) = each(temperature_units)
+  (conductivity, is_usual) = each(conductivity_units)
+  (gap, end) = each(("\t", "\r\n"), (", ", "\n"), (";", "\n"), (",", "\n"))
+
+  // Neither a W on another line nor other capitals have any bearing on the units.
+  (above, line) = each(("", 1), ("Wire{end}", 2), ("{end}CM Mk2 MW UW{end}{end}", 4))
+  below = each("", "As measured{end}")
+  text = "{above}T ({temperature}){gap}k ({conductivity}){end}{below}20{gap}0.5{end}100{gap}8"
+  if is_kelvin and is_usual {
+    expect read(text) == table_of([(20.0, 0.5), (100.0, 8.0)])
+  } else {
+    reason = "Line {line} names other units. The columns must be in K and W/m·K."
+    expect read(text) fails Refusal { reason }
+  }
+}
