@@ -19,6 +19,11 @@ in Chromium.
   plots the ways of spreading them, as extra lines against thermal noise, and lists the best.
 - **Enter your own refrigerator** under Plates, Lines, Cables and Materials. A field takes a unit,
   as in `20 mK` or `19 uW`, and a conductivity table can be pasted from a spreadsheet.
+- **Give a table in K and W/m·K,** since nothing is converted. Heading lines above its rows are
+  skipped, but the table is refused if one has `cm`, `mW`, `µW` (with either mu) or `uW`, in those
+  capitals, or has `mK` with no `W` earlier on that line, so `W/mK` passes. Other units aren't
+  noticed, and the numbers are always taken as K and W/m·K. A refused table's text stays to be
+  mended, and the figures still use the last table.
 - **Add or remove a plate** under Plates. A new plate and the one below it each get half of the cable
   length that was there. If that was under 20 mm, the plate isn't added, and the page says why. A
   plate added below the last gets the same length as the last. Removing a plate adds its length to
@@ -58,8 +63,8 @@ whenever there's room for it.
 
 That plates get colder downward, and that no line needs a missing plate, cable or material, is
 checked at every change and whenever a file is opened. The integrals, the noise, the reading of
-units and all that the page draws are only tested, mostly against a small refrigerator whose loads
-can be worked out by hand.
+units and tables, that a refused table changes no figure, and all that the page draws are only
+tested, mostly against a small refrigerator whose loads can be worked out by hand.
 
 ## What the brief left open
 

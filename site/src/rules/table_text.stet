@@ -8,12 +8,16 @@ pub fn write(material: Table) -> Text {
   material.points.map(point => "{"{point.kelvin}".pad_end(9)} {point.conductivity}").join("\n")
 }
 
-// The rows may be in any order, and may have a line of headings above them.
+// The rows may be in any order, and may have lines of headings above them. Nothing is converted.
 pub fn read(text: Str) -> Table {
   var points = List<Point>()
   for at, line in text.lines() {
     row = cells(line)
     is_heading = points.is_empty() and row.all(cell => units.read_number(cell) is none)
+    if is_heading and names_other_units(line) {
+      refuse("Line {at + 1} names other units. The columns must be in K and W/m·K.")
+    }
+
     if row.is_empty() or is_heading { continue }
     points.push(read_point(row, at + 1))
   }
@@ -27,6 +31,15 @@ pub fn read(text: Str) -> Table {
   }
 
   Table { points }
+}
+
+// The micro sign and the Greek mu look alike, and both are used.
+const other_units: List<Text> = ["cm", "mW", "\u{b5}W", "\u{3bc}W", "uW"]
+
+// After a W, "mK" is taken for the meter and the kelvin of W/mK.
+fn names_other_units(heading: Str) -> Bool {
+  (before_watts, _) = heading.cut('W')
+  before_watts.contains("mK") or other_units.any(unit => heading.contains(unit))
 }
 
 // A comma only parts cells if nothing else does, since otherwise it may be a decimal comma.
