@@ -77,3 +77,21 @@ test "both a roomier and a quieter way are suggested, for whichever kind is chos
   tab.click(css(".suggestion strong", text: "Most lines for no more noise"))
   expect verdict(tab) == "10 more Drive lines fit"
 }
+
+// Each way is a row under the columns' headings, and nothing is cut off at the side.
+fn expect_table(tab: BrowserTab) {
+  expect tab.is_visible(css(".ways th", text: "Runs out first"))
+  expect tab.bounding_box(css(".ways tr:has(.now)")).height < 64.0
+  expect tab.count(css(".ways thead th")) == 5 and not tab.overflows_horizontally(css(".ways"))
+}
+
+test "with six plates, the ways are a table in a window 1,300 pixels wide" {
+  tab = open_tab("/")
+  tab.resize(1300, 900)
+  for target in ["Plates", "Add a plate below Still", "Compare"] { tab.click(target) }
+  expect_table(tab)
+
+  // All seven show whole.
+  (list, last) = (tab.bounding_box(css(".ways")), tab.bounding_box("Use 10 / 20 / 0 / 0 / 20 / 10"))
+  expect rows(tab).size == 7 and last.y + last.height <= list.y + list.height
+}
