@@ -1,7 +1,9 @@
 import test_tabs { BrowserTab, css, open_tab }
 import ../pages { choose, mounted, open_with, verdict }
 import ../rules/attenuators { Attenuator, Decibels }
+import ../rules/example
 import ../rules/helpers { small_fridge }
+import ../rules/plate_edits
 
 with test_tabs
 
@@ -82,7 +84,11 @@ test "both a roomier and a quieter way are suggested, for whichever kind is chos
 fn expect_table(tab: BrowserTab) {
   expect tab.is_visible(css(".ways th", text: "Runs out first"))
   expect tab.bounding_box(css(".ways tr:has(.now)")).height < 64.0
-  expect tab.count(css(".ways thead th")) == 5 and not tab.overflows_horizontally(css(".ways"))
+  expect not tab.overflows_horizontally(css(".ways"))
+  for column in 1..=5 {
+    expect not tab.overflows_horizontally(css(".ways thead th:nth-child({column})"))
+    expect not tab.overflows_horizontally(css(".ways tr:has(.now) > :nth-child({column})"))
+  }
 }
 
 test "with six plates, the ways are a table in a window 1,300 pixels wide" {
@@ -94,4 +100,17 @@ test "with six plates, the ways are a table in a window 1,300 pixels wide" {
   // All seven show whole.
   (list, last) = (tab.bounding_box(css(".ways")), tab.bounding_box("Use 10 / 20 / 0 / 0 / 20 / 10"))
   expect rows(tab).size == 7 and last.y + last.height <= list.y + list.height
+}
+
+// The panel is at its narrowest from 1,056 pixels, where it first stands beside the stack.
+test "with up to six plates, the ways are a table in any window over 768 pixels wide" {
+  set_time_limit(120s)
+  var fridge = example.refrigerator()
+  plate_edits.insert(edit fridge, 3)
+  for _ in 0..each(0..6) { plate_edits.remove(edit fridge, 0) }
+  tab = open_with(fridge)
+  for width in [769, 1055, 1056, 1300, 1920] {
+    tab.resize(width, 900)
+    expect_table(tab)
+  }
 }
