@@ -11,13 +11,16 @@ data Row { position: Size, spread: Text, lines: Int, limit: Text, noise: F64 }
 Row is fields.Fields
 
 pub view WaysTable(ways: [Way], on.pick: Way) {
+  // At its narrowest, the panel holds five plates, or six with less padding. More become cards there.
+  live is_tight = workbench.line.reach() == 6
+  live padding = if @is_tight { 12 } else { 24 }
   live spread_width: data_table.Width = 24 + 29 * max(workbench.line.reach(), 5)
   live columns = [
     data_table.column("spread", "dB, warmest plate first", sortable: false, width: @spread_width),
-    data_table.column("lines", "Extra", width: 80),
+    data_table.column("lines", "Extra", width: 56 + @padding),
     data_table.column("limit", "Runs out first", sortable: false, cell_class: "wrap"),
-    data_table.column("noise", "Noise", width: 92),
-    data_table.actions_column("Use", width: 68),
+    data_table.column("noise", "Noise", width: 68 + @padding),
+    data_table.actions_column("Use", width: 44 + @padding),
   ]
   live rows = List.filled_by(ways.size, position => Row {
     position,
@@ -34,7 +37,8 @@ pub view WaysTable(ways: [Way], on.pick: Way) {
     table={@table}
     label="Ways"
     class="ways"
-    class.in-pane={workbench.line.reach() > 5}
+    class.tight={@is_tight}
+    class.in-pane={workbench.line.reach() > 6}
     style.max-height="22rem"
   >
     view cell(row, field) {
