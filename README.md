@@ -16,7 +16,8 @@ in Chromium.
 - **Read the stack.** Each bar is a plate's capacity, filled by source. The dashed part is what the
   extra lines would take. The table at the foot of the page has the same heat in figures.
 - **Drag an attenuator** to another plate, or press its handle and use the arrow keys. **Compare**
-  plots the ways of spreading them, as extra lines against thermal noise, and lists the best.
+  plots the ways of spreading them, as extra lines against thermal noise, and lists the best. The list
+  is a table for a line through up to six plates. With more, or in a narrow window, it may be cards.
 - **Enter your own refrigerator** under Plates, Lines, Cables and Materials. A field takes a unit,
   as in `20 mK` or `19 uW`, and a conductivity table can be pasted from a spreadsheet.
 - **Give a table in K and W/m·K,** since nothing is converted. Heading lines above its rows are
@@ -24,10 +25,10 @@ in Chromium.
   capitals, or has `mK` with no `W` earlier on that line, so `W/mK` passes. Other units aren't
   noticed, and the numbers are always taken as K and W/m·K. A refused table's text stays to be
   mended, and the figures still use the last table.
-- **Add or remove a plate** under Plates. A new plate and the one below it each get half of the cable
-  length that was there. If that was under 20 mm, the plate isn't added, and the page says why. A
-  plate added below the last gets the same length as the last. Removing a plate adds its length to
-  that of the plate below, if there is one, up to the limit of 10,000 mm.
+- **Add or remove a plate** under Plates. A new plate and the one below it each get half of the
+  cable length that was there. If that was under 20 mm, the plate isn't added, and the page says
+  why. A plate added below the last gets the same length as the last. Removing a plate adds its
+  length to that of the plate below, if there is one, up to the limit of 10,000 mm.
 
 Your work is kept in the browser, and Download and Open move it as a file. Any change can be undone
 until the page is reloaded, or another tab makes one. The example's figures and tables are typical
@@ -54,12 +55,12 @@ and that plate. It's also proved that heat is only counted as extended where a t
 Drawing the warnings is only tested. They show under the answer, where they can't be dismissed, and
 beside each plate that they affect.
 
-**Adding a plate makes no cable longer, and removing it again leaves the refrigerator exactly as it
-was.** It's proved that a new plate cuts one length into halves, unless it's below the last, and that
-every other length stays. It's also proved that the new plate can be removed, which gives back the
-same refrigerator, and that a plate that's refused changes nothing. Two things are only tested: that
-two halves add up to the whole with no rounding, which this rule rests on, and that a plate is added
-whenever there's room for it.
+**Adding a plate changes no length from the top flange to a plate that was there, and removing it
+again leaves the refrigerator exactly as it was.** It's proved that a new plate cuts one length into
+halves, unless it's below the last, that every other length stays, and that a plate that's refused
+changes nothing. Given that two halves add up to the whole with no rounding, it's proved that the
+new plate can be removed, and that this gives back the same refrigerator. That fact about halves is
+only tested, and so is that a plate is added whenever there's room for it.
 
 That plates get colder downward, and that no line needs a missing plate, cable or material, is
 checked at every change and whenever a file is opened. The integrals, the noise, the reading of
