@@ -16,8 +16,9 @@ in Chromium.
 - **Read the stack.** Each bar is a plate's capacity, filled by source. The dashed part is what the
   extra lines would take. The table at the foot of the page has the same heat in figures.
 - **Drag an attenuator** to another plate, or press its handle and use the arrow keys. **Compare**
-  plots the ways of spreading them, as extra lines against thermal noise, and lists the best. The list
-  is a table for a line through up to six plates. With more, or in a narrow window, it may be cards.
+  plots the ways of spreading them, as extra lines against thermal noise, and lists the best. The
+  list is a table for a line through up to six plates. With more, or in a narrow window, it may be
+  cards.
 - **Enter your own refrigerator** under Plates, Lines, Cables and Materials. A field takes a unit,
   as in `20 mK` or `19 uW`, and a conductivity table can be pasted from a spreadsheet.
 - **Give a table in K and W/m·K,** since nothing is converted. Heading lines above its rows are

@@ -11,7 +11,7 @@ data Row { position: Size, spread: Text, lines: Int, limit: Text, noise: F64 }
 Row is fields.Fields
 
 pub view WaysTable(ways: [Way], on.pick: Way) {
-  // At its narrowest, the panel holds five plates, or six with less padding. More become cards there.
+  // At its narrowest, the panel holds a table of five plates, or of six with less padding.
   live is_tight = workbench.line.reach() == 6
   live padding = if @is_tight { 12 } else { 24 }
   live spread_width: data_table.Width = 24 + 29 * max(workbench.line.reach(), 5)
