@@ -18,6 +18,11 @@ pub spec fn are_same_parts(before: [Attenuator], after: [Attenuator]) -> Bool {
     and after.sum(part => part.decibels.units) == before.sum(part => part.decibels.units)
 }
 
+// The tenths of a decibel that are mounted on one plate.
+pub spec fn tenths_on(attenuators: [Attenuator], plate: Int) -> Int {
+  attenuators.sum(part => if part.plate == plate { part.decibels.units } else { 0 })
+}
+
 // Every move goes through here. `plates` has the new plate of each attenuator.
 pub fn placed(attenuators: [Attenuator], plates: [Size]) -> List<Attenuator> {
   require plates.size == attenuators.size
@@ -31,10 +36,11 @@ pub fn placed(attenuators: [Attenuator], plates: [Size]) -> List<Attenuator> {
 }
 
 // Returns the attenuation on each of the first `reach` plates. Both the heat and the noise are
-// worked out from this, so no decibel may go missing here.
+// worked out from this, so no decibel may go missing here, or count on the wrong plate.
 pub fn by_plate(attenuators: [Attenuator], reach: Size) -> List<Decibels> {
   require every attenuator in attenuators { attenuator.plate < reach }
   claim result.size == reach
+  claim every plate in 0..reach { result[plate].units == tenths_on(attenuators, plate) }
   claim result.sum(share => share.units) == attenuators.sum(part => part.decibels.units)
 
   var shares = List.filled(reach, Decibels(0))

@@ -34,6 +34,7 @@ pub fn Line.power(self) -> Femtowatts { @signal.map(signal.power) else 0 }
 // A move to a plate that the line doesn't reach is refused.
 pub fn Line.move_attenuator(edit self, which: Size, plate: Size) -> Bool {
   claim are_same_parts(old @attenuators, @attenuators)
+  claim self == Line { ..old self, attenuators: @attenuators }
   claim result == (which < @attenuators.size and plate < @cables.size)
   claim every at, attenuator in old @attenuators {
     @attenuators[at].plate == (if result and at == which { plate } else { attenuator.plate })
@@ -50,6 +51,8 @@ pub fn Line.move_attenuator(edit self, which: Size, plate: Size) -> Bool {
 pub fn Line.spread(edit self, placement: [Size]) {
   require placement.size == @attenuators.size and every plate in placement { plate < @reach() }
   claim are_same_parts(old @attenuators, @attenuators)
+  claim self == Line { ..old self, attenuators: @attenuators }
+  claim every at, plate in placement { @attenuators[at].plate == plate }
 
   @attenuators = attenuators.placed(@attenuators, placement)
 }
@@ -58,7 +61,15 @@ pub fn Line.spread(edit self, placement: [Size]) {
 // on with the cable that it ended in.
 pub fn Line.ending_at(self, last: Size) -> Line {
   claim are_same_parts(@attenuators, result.attenuators)
+  claim result == Line { ..self, cables: result.cables, attenuators: result.attenuators }
   claim result.cables.size == last + 1
+  claim every plate, cable in result.cables {
+    cable == (@cables.get(plate) else @cables[@cables.size - 1])
+  }
+
+  claim every at, part in @attenuators {
+    result.attenuators[at].plate == (if part.plate <= last { part.plate } else { last })
+  }
 
   cables = List.filled_by(last + 1, plate => @cables[min(plate, @reach() - 1)])
   plates: List<Size> = @attenuators.map(attenuator => min(attenuator.plate, last))
@@ -69,6 +80,12 @@ pub fn Line.ending_at(self, last: Size) -> Line {
 // plate if it goes below it.
 pub fn Line.with_plate(self, at: Size) -> Line {
   claim are_same_parts(@attenuators, result.attenuators)
+  claim result == Line { ..self, cables: result.cables, attenuators: result.attenuators }
+  claim result.cables
+    == (if at < @cables.size { @cables[..at + 1] + @cables[at..] } else { @cables })
+  claim every which, part in @attenuators {
+    result.attenuators[which].plate == (if part.plate < at { part.plate } else { part.plate + 1 })
+  }
 
   if at >= @reach() { return self }
   var cables = copy @cables
@@ -79,9 +96,23 @@ pub fn Line.with_plate(self, at: Size) -> Line {
 }
 
 // Returns the line as it is once the plate at position `at` has gone. Its attenuators there move up
-// to the next warmer plate, or down if there's none.
+// to the next warmer plate, or down if there's none. The cable that led to it goes too, unless it
+// was the line's only one.
 pub fn Line.without_plate(self, at: Size) -> Line {
   claim are_same_parts(@attenuators, result.attenuators)
+  claim result == Line { ..self, cables: result.cables, attenuators: result.attenuators }
+  claim result.cables
+    == (if at < @cables.size and @cables.size > 1 { @cables.without(at) } else { @cables })
+  claim every which, part in @attenuators {
+    spec plate = result.attenuators[which].plate
+    if part.plate < at {
+      plate == part.plate
+    } else if part.plate == at {
+      plate == max(at - 1, 0)
+    } else {
+      plate == part.plate - 1
+    }
+  }
 
   if at >= @reach() or @reach() == 1 { return self }
   var cables = copy @cables

@@ -19,3 +19,9 @@ test "a line keeps its attenuators when its end moves" {
   expect drive().ending_at(4).attenuation() == [20, 0, 3, 0, 0]
   expect drive().ending_at(4).cables == [7, 7, 8, 8, 8]
 }
+
+test "a line that ends on a removed plate ends on its neighbor, with its attenuators" {
+  expect drive().without_plate(2).attenuation() == [20, 3]
+  expect drive().without_plate(2).cables == [7, 7]
+  expect drive().ending_at(0).without_plate(0) == drive().ending_at(0)
+}

@@ -40,6 +40,13 @@ pub fn insert(edit fridge: Fridge, at: Size) {
     keeps_lengths(old fridge.plates, fridge.plates, at)
   }
 
+  // The harm is an attenuator that slips to another plate as the plates are renumbered.
+  claim every kind, line in old fridge.lines {
+    every which, part in line.attenuators {
+      is_same_plate(mount(fridge, kind, which), (old fridge).plates[part.plate])
+    }
+  }
+
   if fridge.plates.size == max_plates { refuse("There can be at most {max_plates} plates.") }
   warm = fridge.kelvin_above(at)
   cold = fridge.plates.get(at)?.kelvin else (warm / 4.0)
@@ -65,10 +72,23 @@ fn half_length(plate: Plate) -> Length {
   )
 }
 
-// The cables that came to the plate now run on to the next one, which so has both lengths.
+// The cables that came to the next plate now come from the one above, and so have both lengths.
 pub fn remove(edit fridge: Fridge, at: Size) {
   require at < fridge.plates.size
   claim keeps_attenuators(old fridge.lines, fridge.lines)
+  claim fails == (old fridge.plates.size == 1)
+  claim if fails { identical(fridge, old fridge) }
+
+  // Only the plate's own attenuators move. They go to the one above, or below if there's none.
+  spec heir = if at > 0 { at - 1 } else { 1 }
+  claim if succeeds {
+    every kind, line in old fridge.lines {
+      every which, part in line.attenuators {
+        spec expected = (old fridge).plates[if part.plate == at { heir } else { part.plate }]
+        is_same_plate(mount(fridge, kind, which), expected)
+      }
+    }
+  }
 
   if fridge.plates.size == 1 { refuse("A refrigerator needs at least one plate.") }
   var plates = copy fridge.plates
@@ -84,6 +104,18 @@ spec fn keeps_attenuators(before: [Line], after: [Line]) -> Bool {
   after.size == before.size and every kind in 0..before.size {
     are_same_parts(before[kind].attenuators, after[kind].attenuators)
   }
+}
+
+// The plate that one of a line's attenuators is on.
+spec fn mount(fridge: Fridge, kind: Int, which: Int) -> Plate? {
+  line = try fridge.lines.get(kind)
+  fridge.plates.get((try line.attenuators.get(which)).plate)
+}
+
+// No two plates have the same temperature. A plate's length is left out, since it's the distance
+// from a neighbor that may have come or gone.
+spec fn is_same_plate(found: Plate?, expected: Plate) -> Bool {
+  found is some(plate) and plate == Plate { ..expected, length: plate.length }
 }
 
 // The cable that led to each plate is as long as it was, though the plate at `added` now cuts one
