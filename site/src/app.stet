@@ -3,7 +3,10 @@
 import widgets/shortcuts
 import widgets/toasts
 import widgets/tooltips
+import ./rules/conductivity { Table }
+import ./rules/loads
 import ./views/answer { Answer }
+import ./views/conductivity_chart { ConductivityChart }
 import ./views/ledger { Ledger }
 import ./views/method { Method }
 import ./views/panels { Panels }
@@ -11,6 +14,11 @@ import ./views/stack { Stack }
 import ./views/toolbar { Toolbar }
 import ./views/warnings { Warnings }
 import ./workbench
+
+// A table is only extended for the loads, which the warnings cover, and for the dashes of its
+// chart.
+claim never uses Table.below except [loads.of, ConductivityChart]
+claim never uses Table.above except [loads.of, ConductivityChart]
 
 view Page() {
   var keys = shortcuts.Listener()

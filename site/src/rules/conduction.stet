@@ -15,6 +15,15 @@ pub fn Warning.span(self, fridge: Fridge) -> (Kelvin, Kelvin) {
   (fridge.plates[@plates[@plates.size - 1]].kelvin, fridge.kelvin_above(@plates[0]))
 }
 
+// Some point of the table is as cold as the plate, and some point is as warm as what's above it.
+// The claims use this and the code doesn't, so that a slip in either one shows.
+pub spec fn is_measured(fridge: Fridge, material: Int, plate: Int) -> Bool {
+  points = fridge.materials[material].table.points
+  above = if plate > 0 { fridge.plates[plate - 1].kelvin } else { fridge.top }
+  (any point in points { point.kelvin <= fridge.plates[plate].kelvin })
+    and (any point in points { point.kelvin >= above })
+}
+
 fn is_covered(fridge: Fridge, material: Size, plate: Size) -> Bool {
   fridge.materials[material].table.covers(fridge.plates[plate].kelvin, fridge.kelvin_above(plate))
 }
@@ -25,7 +34,14 @@ pub fn of(fridge: Fridge, cable: Cable, plate: Size) -> Conducted {
   require plate < fridge.plates.size
   require every layer in cable.layers { layer.material < fridge.materials.size }
   claim if result.extended > 0 {
-    any layer in cable.layers { not is_covered(fridge, layer.material, plate) }
+    any layer in cable.layers { not is_measured(fridge, layer.material, plate) }
+  }
+
+  // A table is only integrated over the span that the warnings are about.
+  claim before conductivity.Table.integral(used, cold, warm) {
+    cold == fridge.plates[plate].kelvin
+      and warm == (if plate > 0 { fridge.plates[plate - 1].kelvin } else { fridge.top })
+      and any layer in cable.layers { used == fridge.materials[layer.material].table }
   }
 
   (cold, warm) = (fridge.plates[plate].kelvin, fridge.kelvin_above(plate))
@@ -57,6 +73,7 @@ fn is_extended(fridge: Fridge, material: Size, plate: Size) -> Bool {
 // Returns the plates whose cables take a material's table beyond its ends.
 fn extended_plates(fridge: Fridge, material: Size) -> List<Size> {
   require material < fridge.materials.size
+  claim every plate in result { plate < fridge.plates.size }
   claim every plate in 0..fridge.plates.size {
     result.has(plate) == is_extended(fridge, material, plate)
   }
@@ -98,9 +115,25 @@ pub proof fn no_silent_extension(fridge: Fridge, kind: Size, plate: Size, layer:
   require layer < fridge.cables[fridge.lines[kind].cables[plate]].layers.size
 
   spec material = fridge.cables[fridge.lines[kind].cables[plate]].layers[layer].material
-  claim is_covered(fridge, material, plate) or any warning in warnings(fridge) {
+  claim is_measured(fridge, material, plate) or any warning in warnings(fridge) {
     warning.material == material and warning.plates.has(plate)
   }
 
   prove is_used(fridge, material, plate)
+}
+
+// A warning that's always there would soon go unread. So one only names a plate if some line's
+// cable to that plate has the material, and spans more than its table.
+pub proof fn no_false_warning(fridge: Fridge) {
+  claim every warning in warnings(fridge) {
+    every plate in warning.plates {
+      plate < fridge.plates.size
+        and not is_measured(fridge, warning.material, plate)
+        and any line in fridge.lines {
+          plate < line.cables.size and any layer in fridge.cables[line.cables[plate]].layers {
+            layer.material == warning.material
+          }
+        }
+    }
+  }
 }
