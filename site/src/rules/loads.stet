@@ -53,10 +53,26 @@ pub fn PlateLoad.extended(self) -> Femtowatts {
 }
 
 pub fn PlateLoad.budget(self, kind: Size) -> Budget {
+  require kind < @one_line.size
+  claim result.capacity == @capacity and result.per_line == in_all(@one_line[kind])
+  claim result.load == @shares.sum(share => share.heat)
+
   Budget { capacity: @capacity, load: @total(), per_line: @one_line[kind].total() }
 }
 
 pub fn of(fridge: Fridge) -> List<PlateLoad> {
+  claim result.size == fridge.plates.size
+  claim every plate, load in result {
+    load.capacity == heat.from_watts(fridge.plates[plate].capacity)
+      and load.one_line.size == fridge.lines.size
+      and (every kind, line in fridge.lines {
+        load.one_line[kind] == line_heat(fridge, line)[plate]
+      })
+      and load.shares.sum(share => share.heat)
+        == heat.from_watts(fridge.plates[plate].other_load) + range_list(0, fridge.lines.size)
+          .sum(kind => times(fridge.lines[kind].count, load.one_line[kind]))
+  }
+
   by_line = fridge.lines.map(line => line_heat(fridge, line))
   List.filled_by(fridge.plates.size, plate => {
     one_line = by_line.map(heats => heats[plate])
@@ -70,6 +86,20 @@ pub fn of(fridge: Fridge) -> List<PlateLoad> {
 
 // Returns what one line brings to each of the plates, which is nothing below its last.
 pub fn line_heat(fridge: Fridge, line: Line) -> List<LineHeat> {
+  require line.cables.size <= fridge.plates.size
+  claim result.size == fridge.plates.size
+  claim every plate in line.cables.size..result.size { result[plate] == LineHeat {} }
+  claim every plate, cable in line.cables {
+    spec conducted = conduction.of(fridge, fridge.cables[cable], plate)
+    spec dissipated = signal.dissipate(line.power(), line.attenuation())
+    result[plate] == LineHeat {
+      conduction: conducted.tabled,
+      extended: conducted.extended,
+      attenuators: dissipated.absorbed[plate],
+      leftover: if plate == line.cables.size - 1 { dissipated.leftover } else { 0 },
+    }
+  }
+
   var heats = List.filled(fridge.plates.size, LineHeat {})
   dissipation = signal.dissipate(line.power(), line.attenuation())
   for plate, cable in line.cables {
@@ -83,6 +113,10 @@ pub fn line_heat(fridge: Fridge, line: Line) -> List<LineHeat> {
 
   heats[line.reach() - 1].leftover = dissipation.leftover
   heats
+}
+
+spec fn in_all(one: LineHeat) -> Int {
+  one.conduction + one.extended + one.attenuators + one.leftover
 }
 
 spec fn times(count: Int, one: LineHeat) -> Int {
