@@ -3,8 +3,8 @@ import storage
 import extra/undo
 import ./rules/conduction
 import ./rules/example
+import ./rules/extra_lines
 import ./rules/fridge { Fridge }
-import ./rules/headroom
 import ./rules/loads
 
 var history = undo.History<Fridge>.new()
@@ -24,9 +24,7 @@ pub live line = @fridge.lines[@kind]
 pub live plate_loads = loads.of(@fridge)
 pub live warnings = conduction.warnings(@fridge)
 
-pub live headrooms = List.filled_by(@fridge.lines.size, each => {
-  headroom.of(@plate_loads.map(plate => plate.budget(each)))
-})
+pub live headrooms = List.filled_by(@fridge.lines.size, each => extra_lines.of(@plate_loads, each))
 
 pub live answer = @headrooms[@kind]
 

@@ -63,14 +63,12 @@ pub fn PlateLoad.budget(self, kind: Size) -> Budget {
 pub fn of(fridge: Fridge) -> List<PlateLoad> {
   claim result.size == fridge.plates.size
   claim every plate, load in result {
-    load.capacity == heat.from_watts(fridge.plates[plate].capacity)
-      and load.one_line.size == fridge.lines.size
-      and (every kind, line in fridge.lines {
-        load.one_line[kind] == line_heat(fridge, line)[plate]
-      })
+    spec entered = fridge.plates[plate]
+    load.capacity == heat.from_watts(entered.capacity)
       and load.shares.sum(share => share.heat)
-        == heat.from_watts(fridge.plates[plate].other_load) + range_list(0, fridge.lines.size)
-          .sum(kind => times(fridge.lines[kind].count, load.one_line[kind]))
+        == heat.from_watts(entered.other_load) + from_lines(fridge.lines, load.one_line)
+      and load.one_line.size == fridge.lines.size
+      and every kind, line in fridge.lines { load.one_line[kind] == line_heat(fridge, line)[plate] }
   }
 
   by_line = fridge.lines.map(line => line_heat(fridge, line))
@@ -115,19 +113,23 @@ pub fn line_heat(fridge: Fridge, line: Line) -> List<LineHeat> {
   heats
 }
 
-spec fn in_all(one: LineHeat) -> Int {
+pub spec fn in_all(one: LineHeat) -> Int {
   one.conduction + one.extended + one.attenuators + one.leftover
 }
 
-spec fn times(count: Int, one: LineHeat) -> Int {
+pub spec fn times(count: Int, one: LineHeat) -> Int {
   count * one.conduction + count * one.extended + count * one.attenuators + count * one.leftover
+}
+
+// What all the fitted lines bring to a plate.
+pub spec fn from_lines(lines: [Line], one_line: [LineHeat]) -> Int {
+  range_list(0, lines.size).sum(kind => times(lines[kind].count, one_line[kind]))
 }
 
 // Divides a plate's load by source, and leaves out the sources that bring nothing.
 fn shares(lines: [Line], one_line: [LineHeat], other: Femtowatts) -> List<Share> {
   require one_line.size == lines.size
-  claim result.sum(share => share.heat)
-    == other + range_list(0, lines.size).sum(kind => times(lines[kind].count, one_line[kind]))
+  claim result.sum(share => share.heat) == other + from_lines(lines, one_line)
 
   var found = List<Share>()
   if other > 0 { found.push(Share { source: :other, heat: other }) }

@@ -1,0 +1,64 @@
+// Each further line adds the same heat to a plate, whatever is fitted already.
+part of extra_lines
+
+proof fn loads_grow(fridge: Fridge, fuller: Fridge, kind: Size, more: Size) {
+  require has_more(fridge, fuller, kind, more)
+  require loads.of(fridge) returns _, loads.of(fuller) returns _
+  claim every plate, load in loads.of(fridge) {
+    heat_on(loads.of(fuller)[plate]) == heat_on(load) + more * in_all(load.one_line[kind])
+  } by {
+    load_grows(fridge, fuller, kind, more, plate)
+  }
+}
+
+proof fn load_grows(fridge: Fridge, fuller: Fridge, kind: Size, more: Size, plate: Size) {
+  require has_more(fridge, fuller, kind, more), plate < fridge.plates.size
+  require loads.of(fridge) returns _, loads.of(fuller) returns _
+
+  spec before = loads.of(fridge)[plate]
+  spec after = loads.of(fuller)[plate]
+  claim heat_on(after) == heat_on(before) + more * in_all(before.one_line[kind])
+
+  prove every at in 0..fridge.lines.size { before.one_line[at] == after.one_line[at] } by {
+    same_heat(fridge, fuller, kind, more, at, plate)
+  }
+
+  prove before.one_line == after.one_line
+  sum_grows(fridge.lines, fuller.lines, before.one_line, kind, more)
+}
+
+proof fn sum_grows(lines: [Line], fuller: [Line], one_line: [LineHeat], kind: Size, more: Size) {
+  require kind < lines.size, fuller.size == lines.size, one_line.size == lines.size
+  require every at, line in lines {
+    fuller[at].count == line.count + (if at == kind { more } else { 0 })
+  }
+
+  claim loads.from_lines(fuller, one_line)
+    == loads.from_lines(lines, one_line) + more * in_all(one_line[kind])
+
+  sum_differs_at(
+    range_list(0, lines.size),
+    kind,
+    at => loads.times(fuller[at].count, one_line[at]),
+    at => loads.times(lines[at].count, one_line[at]),
+  )
+}
+
+proof fn same_heat(fridge: Fridge, fuller: Fridge, kind: Size, more: Size, at: Size, plate: Size) {
+  require has_more(fridge, fuller, kind, more), at < fridge.lines.size, plate < fridge.plates.size
+  claim if loads.line_heat(fridge, fridge.lines[at]) returns before
+      and loads.line_heat(fuller, fuller.lines[at]) returns after {
+    before[plate] == after[plate]
+  }
+
+  if plate < fridge.lines[at].cables.size {
+    same_conduction(fridge, fuller, fridge.lines[at].cables[plate], plate)
+  }
+}
+
+proof fn same_conduction(fridge: Fridge, fuller: Fridge, cable: Size, plate: Size) {
+  require identical(fuller, Fridge { ..fridge, lines: fuller.lines })
+  require cable < fridge.cables.size, plate < fridge.plates.size
+  claim conduction.of(fridge, fridge.cables[cable], plate)
+    == conduction.of(fuller, fridge.cables[cable], plate)
+}
