@@ -1,6 +1,6 @@
 // A kind of line, such as "Drive", of which a refrigerator has a number that are all alike.
 import json { Json }
-import ./attenuators { Attenuator, Decibels, are_same_parts }
+import ./attenuators { Attenuator, Decibels, are_same_parts, tenths_on }
 import ./names { Name }
 import ./heat { Femtowatts }
 import ./signal { Dbm, Gigahertz }
@@ -27,9 +27,18 @@ pub data Line is Json {
 // How many plates the line passes through.
 pub fn Line.reach(self) -> Size { @cables.size }
 
-pub fn Line.attenuation(self) -> List<Decibels> { attenuators.by_plate(@attenuators, @reach()) }
+pub fn Line.attenuation(self) -> List<Decibels> {
+  claim result.size == @cables.size
+  claim every plate, decibels in result { decibels.units == tenths_on(@attenuators, plate) }
 
-pub fn Line.power(self) -> Femtowatts { @signal.map(signal.power) else 0 }
+  attenuators.by_plate(@attenuators, @reach())
+}
+
+pub fn Line.power(self) -> Femtowatts {
+  claim result == (if @signal is some(level) { signal.power(level) } else { 0 })
+
+  @signal.map(signal.power) else 0
+}
 
 // A move to a plate that the line doesn't reach is refused.
 pub fn Line.move_attenuator(edit self, which: Size, plate: Size) -> Bool {

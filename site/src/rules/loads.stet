@@ -71,6 +71,11 @@ pub fn of(fridge: Fridge) -> List<PlateLoad> {
       and every kind, line in fridge.lines { load.one_line[kind] == line_heat(fridge, line)[plate] }
   }
 
+  claim every plate, load in result {
+    spec other = heat.from_watts(fridge.plates[plate].other_load)
+    every share in load.shares { is_fair(share, fridge.lines, load.one_line, other) }
+  }
+
   by_line = fridge.lines.map(line => line_heat(fridge, line))
   List.filled_by(fridge.plates.size, plate => {
     one_line = by_line.map(heats => heats[plate])
@@ -95,6 +100,14 @@ pub fn line_heat(fridge: Fridge, line: Line) -> List<LineHeat> {
       extended: conducted.extended,
       attenuators: dissipated.absorbed[plate],
       leftover: if plate == line.cables.size - 1 { dissipated.leftover } else { 0 },
+    }
+  }
+
+  claim every plate, cable in line.cables {
+    if result[plate].extended > 0 {
+      any layer in fridge.cables[cable].layers {
+        not conduction.is_measured(fridge, layer.material, plate)
+      }
     }
   }
 
@@ -126,10 +139,30 @@ pub spec fn from_lines(lines: [Line], one_line: [LineHeat]) -> Int {
   range_list(0, lines.size).sum(kind => times(lines[kind].count, one_line[kind]))
 }
 
+spec fn due_to(cause: Cause, one: LineHeat) -> Int {
+  match cause {
+    :conduction => one.conduction
+    :extended => one.extended
+    :attenuators => one.attenuators
+    :leftover => one.leftover
+  }
+}
+
+// A share has just the heat of the source that it names, so a guess never passes for another kind
+// of heat.
+spec fn is_fair(share: Share, lines: [Line], one_line: [LineHeat], other: Int) -> Bool {
+  match share.source {
+    :other => share.heat == other
+    :line(kind, cause) =>
+      kind < lines.size and share.heat == lines[kind].count * due_to(cause, one_line[kind])
+  }
+}
+
 // Divides a plate's load by source, and leaves out the sources that bring nothing.
 fn shares(lines: [Line], one_line: [LineHeat], other: Femtowatts) -> List<Share> {
   require one_line.size == lines.size
   claim result.sum(share => share.heat) == other + from_lines(lines, one_line)
+  claim every share in result { is_fair(share, lines, one_line, other) }
 
   var found = List<Share>()
   if other > 0 { found.push(Share { source: :other, heat: other }) }
@@ -140,7 +173,31 @@ fn shares(lines: [Line], one_line: [LineHeat], other: Femtowatts) -> List<Share>
 
 fn line_shares(kind: Size, count: Size, one: LineHeat) -> List<Share> {
   claim result.sum(share => share.heat) == times(count, one)
+  claim every share in result {
+    share.source is :line(owner, cause)
+      and owner == kind
+      and share.heat == count * due_to(cause, one)
+  }
 
   all = Cause.all.map(cause => Share { source: :line(kind, cause), heat: count * one.by(cause) })
   all.filter(share => share.heat > 0)
+}
+
+// Wherever a line's heat rests on a guess, there's a warning that names that plate.
+pub proof fn guessed_heat_is_warned_of(fridge: Fridge, kind: Size, plate: Size) {
+  require kind < fridge.lines.size and plate < fridge.plates.size
+  claim if of(fridge) returns plate_loads and plate_loads[plate].one_line[kind].extended > 0 {
+    any warning in conduction.warnings(fridge) { warning.plates.has(plate) }
+  }
+
+  if of(fridge) returns plate_loads and plate_loads[plate].one_line[kind].extended > 0 {
+    prove plate < fridge.lines[kind].cables.size
+    prove line_heat(fridge, fridge.lines[kind])[plate].extended > 0
+    prove every at, layer in fridge.cables[fridge.lines[kind].cables[plate]].layers {
+      conduction.is_measured(fridge, layer.material, plate)
+        or any warning in conduction.warnings(fridge) { warning.plates.has(plate) }
+    } by {
+      conduction.no_silent_extension(fridge, kind, plate, at)
+    }
+  }
 }
