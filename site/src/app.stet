@@ -4,9 +4,12 @@ import widgets/shortcuts
 import widgets/toasts
 import widgets/tooltips
 import ./rules/conductivity { Table }
+import ./rules/line_edits
 import ./rules/loads
+import ./rules/plate_edits { keeps_attenuators }
 import ./views/answer { Answer }
 import ./views/conductivity_chart { ConductivityChart }
+import ./views/field
 import ./views/ledger { Ledger }
 import ./views/method { Method }
 import ./views/panels { Panels }
@@ -19,6 +22,22 @@ import ./workbench
 // chart.
 claim never uses Table.below except [loads.of, ConductivityChart]
 claim never uses Table.above except [loads.of, ConductivityChart]
+
+// No button, choice or drag changes a line's decibels, but for those that add or remove an
+// attenuator or a kind of line, and those that bring in another refrigerator. What's typed in a
+// field is only tested.
+claim before workbench.commit(was, now) {
+  keeps_attenuators(was.lines, now.lines)
+    or line_edits.add_attenuator called
+    or line_edits.remove_attenuator called
+    or field.put_typed called
+    or line_edits.duplicate called
+    or line_edits.remove called
+    or toolbar.swap_in called
+}
+
+// Only Undo and Redo save anything without going through that call.
+claim never uses Storage.set except [workbench.commit, workbench.undo, workbench.redo]
 
 view Page() {
   var keys = shortcuts.Listener()

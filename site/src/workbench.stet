@@ -36,10 +36,17 @@ pub fn choose(position: Size) { @chosen_kind = position }
 
 // Makes a change, saves it, and lets it be undone. One that fails leaves everything as it was.
 pub fn change<E>(make_change: fn(edit Fridge) fails E) fails E {
+  claim if fails { commit never called } except [make_change]
+
   var changed = copy @fridge
   make_change(edit changed)
-  if changed == @fridge { return }
-  @history.record(@fridge)
+  commit(@fridge, changed)
+}
+
+// The views' claims about what a handler may change are claims about this call.
+fn commit(present: Fridge, changed: Fridge) {
+  if changed == present { return }
+  @history.record(present)
   @saved.set(changed)
 }
 

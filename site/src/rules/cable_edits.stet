@@ -1,6 +1,7 @@
 // Changes to the cables and the materials. Both are known by position, so a removal renumbers
 // whatever refers to the later ones.
 import ./cable { Cable, Diameter, Layer, Material, max_layers }
+import ./conductivity { Table }
 import ./fridge { Fridge }
 import ./names
 import ./refusal { refuse }
@@ -66,4 +67,14 @@ pub fn set_layer_count(edit cable: Cable, count: Size) {
   }
 
   cable.layers = layers
+}
+
+// One material has a new table, and nothing else has changed.
+pub spec fn has_new_table(was: Fridge, now: Fridge, at: Size, points: Table) -> Bool {
+  now == Fridge { ..was, materials: now.materials }
+    and now.materials.size == was.materials.size
+    and every each, material in was.materials {
+      now.materials[each]
+        == (if each == at { Material { ..material, table: points } } else { material })
+    }
 }

@@ -25,3 +25,5 @@ pub fn add_attenuator(edit line: Line) {
 
   line.attenuators.push(Attenuator { decibels: 10, plate: 0 })
 }
+
+pub fn remove_attenuator(edit line: Line, at: Size) { _ = line.attenuators.remove(at) }

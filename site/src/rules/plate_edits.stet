@@ -100,7 +100,7 @@ pub fn remove(edit fridge: Fridge, at: Size) {
   fridge = Fridge { ..fridge, plates, lines: fridge.lines.map(line => line.without_plate(at)) }
 }
 
-spec fn keeps_attenuators(before: [Line], after: [Line]) -> Bool {
+pub spec fn keeps_attenuators(before: [Line], after: [Line]) -> Bool {
   after.size == before.size and every kind in 0..before.size {
     are_same_parts(before[kind].attenuators, after[kind].attenuators)
   }

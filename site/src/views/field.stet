@@ -25,7 +25,7 @@ pub view Field(
 
   fn submit(typed: Str) {
     @problem = none
-    workbench.change(fridge => enter(edit fridge, typed)) catch refusal {
+    workbench.change(fridge => put_typed(edit fridge, typed, enter)) catch refusal {
       @problem = "“{typed}” wasn't used. {refusal.reason}"
     }
   }
@@ -42,6 +42,11 @@ pub view Field(
     />
   </label>
   if @problem is some(message) { <p class="problem" role="alert">{message}</p> }
+}
+
+// A proof can't see into a view's `enter`, so the page's claims name this call as an exception.
+fn put_typed(edit fridge: Fridge, typed: Str, enter: fn(edit Fridge, Str) fails Refusal) {
+  enter(edit fridge, typed)
 }
 
 // A choice among named things, each of which is known by its position.

@@ -91,7 +91,9 @@ view Route(kind: Size, line: Line) {
       of={line.name}
       names={plates}
       chosen={line.reach() - 1}
-      on.choose={workbench.change(fridge => fridge.lines[kind] = line.ending_at(value))}
+      on.choose={workbench.change(
+        fridge => fridge.lines[kind] = fridge.lines[kind].ending_at(value)
+      )}
     />
   </div>
 }
@@ -130,7 +132,9 @@ view Attenuators(kind: Size, line: Line) {
       <div class="buttons">
         <RemoveButton
           name={name}
-          on.remove={workbench.change(fridge => _ = fridge.lines[kind].attenuators.remove(at))}
+          on.remove={workbench.change(
+            fridge => line_edits.remove_attenuator(edit fridge.lines[kind], at)
+          )}
         />
       </div>
     </div>

@@ -94,3 +94,10 @@ test "the form changes only the chosen kind" {
   saved = json.decode<Fridge>(tab.stored(:local, "refrigerator") else "")
   expect saved.lines == [small_fridge().lines[0], pump]
 }
+
+test "a size that's left half done survives a change of the last plate" {
+  tab = open_panel(small_fridge(), "Lines")
+  tab.type("Size of attenuator 2", "3")
+  tab.type("Last plate for Drive", "Middle")
+  expect mounted(tab) == ["", "10 dB 3 dB"]
+}

@@ -1,7 +1,7 @@
 // The materials' conductivity tables.
 import extra/code_view
 import ../rules/cable { Material }
-import ../rules/cable_edits
+import ../rules/cable_edits { has_new_table }
 import ../rules/entries
 import ../rules/table_text
 import ../workbench
@@ -60,6 +60,11 @@ view TableEditor(at: Size, material: Material) {
   var problem: Text? = none
 
   fn submit() {
+    // A refused table changes nothing, and one that's taken changes only its own material's.
+    claim before workbench.commit(was, now) {
+      last table_text.read returned points and has_new_table(was, now, at, points)
+    }
+
     @problem = none
     points = table_text.read(@draft) catch refusal {
       @problem = "{refusal.reason} The figures still use the last table."

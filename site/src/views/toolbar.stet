@@ -45,9 +45,11 @@ action open_file(file: File) {
 
 fn start_from(other: Fridge, news: Str) {
   if other == workbench.fridge { return toasts.show("That's what you have already.") }
-  workbench.change(fridge => fridge = other)
+  workbench.change(fridge => swap_in(edit fridge, other))
   toasts.show("{news} Undo brings back what you had.")
 }
+
+fn swap_in(edit fridge: Fridge, other: Fridge) { fridge = other }
 
 pub view Toolbar() {
   <div class="row toolbar">
