@@ -59,6 +59,13 @@ pub fn of(fridge: Fridge, cable: Cable, plate: Size) -> Conducted {
   conducted
 }
 
+// What a cable conducts doesn't depend on which lines there are.
+pub proof fn lines_are_ignored(fridge: Fridge, other: Fridge, cable: Size, plate: Size) {
+  require identical(other, Fridge { ..fridge, lines: other.lines })
+  require cable < fridge.cables.size, plate < fridge.plates.size
+  claim of(fridge, fridge.cables[cable], plate) == of(other, fridge.cables[cable], plate)
+}
+
 // A kind of line counts even if none is fitted yet, since the page says how many would fit.
 fn is_used(fridge: Fridge, material: Size, plate: Size) -> Bool {
   fridge.lines.any(

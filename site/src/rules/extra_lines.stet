@@ -1,7 +1,7 @@
 // The page's answer for one kind of line, and the claims that it holds once those lines are fitted.
 import ./conduction
 import ./fridge { Fridge }
-import ./headroom { Headroom }
+import ./headroom { Budget, Headroom }
 import ./heat
 import ./line { Line }
 import ./loads { LineHeat, PlateLoad, in_all }
@@ -23,7 +23,18 @@ pub fn of(plate_loads: [PlateLoad], kind: Size) -> Headroom {
     }
   }
 
-  headroom.of(plate_loads.map(plate => plate.budget(kind)))
+  headroom.of(budgets(plate_loads, kind))
+}
+
+pub fn budgets(plate_loads: [PlateLoad], kind: Size) -> List<Budget> {
+  claim result.size == plate_loads.size
+  claim every plate, load in plate_loads {
+    result[plate].capacity == load.capacity
+      and result[plate].load == heat_on(load)
+      and result[plate].per_line == in_all(load.one_line[kind])
+  }
+
+  plate_loads.map(plate => plate.budget(kind))
 }
 
 // With `more` lines of a kind, just these plates would be over their capacity.

@@ -1,12 +1,16 @@
 // Compares ways of spreading a line's attenuators. Warm plates can take their heat, so more lines
 // fit, but only cold ones make a line quiet.
 import ./attenuators { Decibels }
+import ./conduction
+import ./extra_lines
 import ./fridge { Fridge }
 import ./headroom { Budget, Headroom }
 import ./line { Line }
-import ./loads { PlateLoad }
+import ./loads { LineHeat, PlateLoad }
 import ./signal
 import ./spreads
+
+part proofs/ways
 
 // This many can be worked out and drawn without a noticeable pause.
 pub const max_ways = 1500
@@ -25,8 +29,15 @@ pub fn compare(fridge: Fridge, plate_loads: [PlateLoad], kind: Size) -> Comparis
       == fridge.lines[kind].attenuators.sum(part => part.decibels.units)
   }
 
+  claim every way in result.ways {
+    spec own = fridge.lines[kind]
+    spec rest = without_signal(plate_loads, kind, own.count)
+    way.attenuation == spreads.attenuation(own, way.placement)
+      and way.headroom == headroom.of(with_signal(rest, own, way.attenuation))
+  }
+
   line = fridge.lines[kind]
-  unpowered = plate_loads.map(plate => without_signal(plate, kind, line.count))
+  unpowered = without_signal(plate_loads, kind, line.count)
   kelvins = fridge.plates.map(plate => plate.kelvin)
   found = spreads.of(line, max_ways)
   var ways = List<Way>()
@@ -44,13 +55,33 @@ pub fn compare(fridge: Fridge, plate_loads: [PlateLoad], kind: Size) -> Comparis
 }
 
 // Only the signal's heat depends on the attenuators, so the rest is worked out just once.
-fn without_signal(plate: PlateLoad, kind: Size, count: Size) -> Budget {
-  budget = plate.budget(kind)
-  heat = plate.one_line[kind].attenuators + plate.one_line[kind].leftover
-  Budget { ..budget, load: budget.load - count * heat, per_line: budget.per_line - heat }
+fn without_signal(plate_loads: [PlateLoad], kind: Size, count: Size) -> List<Budget> {
+  claim result.size == plate_loads.size
+  claim every plate, load in plate_loads {
+    spec one = load.one_line[kind]
+    result[plate].capacity == load.capacity
+      and result[plate].load
+        == load.shares.sum(share => share.heat) - count * (one.attenuators + one.leftover)
+      and result[plate].per_line == one.conduction + one.extended
+  }
+
+  plate_loads.map(plate => {
+    budget = plate.budget(kind)
+    heat = plate.one_line[kind].attenuators + plate.one_line[kind].leftover
+    Budget { ..budget, load: budget.load - count * heat, per_line: budget.per_line - heat }
+  })
 }
 
 fn with_signal(take budgets: List<Budget>, line: Line, attenuation: [Decibels]) -> List<Budget> {
+  require attenuation.size == line.reach() <= budgets.size
+  claim result.size == old budgets.size
+  claim every plate, before in old budgets {
+    spec heat = signal_heat(line, attenuation, plate)
+    result[plate].capacity == before.capacity
+      and result[plate].load == before.load + line.count * heat
+      and result[plate].per_line == before.per_line + heat
+  }
+
   dissipation = signal.dissipate(line.power(), attenuation)
   for plate, absorbed in dissipation.absorbed {
     heat = absorbed + (if plate == line.reach() - 1 { dissipation.leftover } else { 0 })
@@ -59,6 +90,14 @@ fn with_signal(take budgets: List<Budget>, line: Line, attenuation: [Decibels]) 
   }
 
   budgets
+}
+
+// What one line's signal brings to a plate.
+spec fn signal_heat(line: Line, attenuation: [Decibels], plate: Int) -> Int {
+  if plate >= line.cables.size { return 0 }
+  dissipation = signal.dissipate(line.power(), attenuation)
+  dissipation.absorbed[plate]
+    + (if plate == line.cables.size - 1 { dissipation.leftover } else { 0 })
 }
 
 // Orders ways by their extra lines. One that overloads a plate comes below one that fits none.
@@ -94,4 +133,40 @@ pub fn Comparison.roomier(self) -> Way? {
 pub fn Comparison.quieter(self) -> Way? {
   way = try @best().first_where(each => each.rank() >= @present().rank())
   if way.noise < @present().noise or @present().rank() < 0 { way } else { none }
+}
+
+// The harm is a way that promises more lines than the page does once that way is used. `compare`
+// takes a short cut, and this holds it against working everything out again.
+pub proof fn way_keeps_its_promise(fridge: Fridge, moved: Fridge, kind: Size, way: Way) {
+  require only_attenuators_differ(fridge, moved, kind)
+
+  spec line = fridge.lines[kind]
+
+  require moved.lines[kind].attenuators == attenuators.placed(line.attenuators, way.placement)
+  require compare(fridge, loads.of(fridge), kind).ways.any(each => identical(each, way))
+
+  // The page makes each of these calls, so they only leave out a panic.
+  require loads.of(moved) returns _, signal.dissipate(line.power(), way.attenuation) returns _
+  require with_signal(
+    without_signal(loads.of(fridge), kind, line.count),
+    line,
+    way.attenuation,
+  ) returns _
+
+  claim if extra_lines.of(loads.of(moved), kind) returns answer { answer == way.headroom }
+
+  prove moved.lines[kind].attenuation() == way.attenuation
+  same_budgets(fridge, moved, kind, way.attenuation)
+}
+
+spec fn only_attenuators_differ(fridge: Fridge, moved: Fridge, kind: Size) -> Bool {
+  kind < fridge.lines.size
+    and identical(moved, Fridge { ..fridge, lines: moved.lines })
+    and moved.lines.size == fridge.lines.size
+    and every at, line in fridge.lines {
+      identical(
+        moved.lines[at],
+        if at == kind { Line { ..line, attenuators: moved.lines[at].attenuators } } else { line },
+      )
+    }
 }

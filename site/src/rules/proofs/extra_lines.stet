@@ -52,13 +52,6 @@ proof fn same_heat(fridge: Fridge, fuller: Fridge, kind: Size, more: Size, at: S
   }
 
   if plate < fridge.lines[at].cables.size {
-    same_conduction(fridge, fuller, fridge.lines[at].cables[plate], plate)
+    conduction.lines_are_ignored(fridge, fuller, fridge.lines[at].cables[plate], plate)
   }
-}
-
-proof fn same_conduction(fridge: Fridge, fuller: Fridge, cable: Size, plate: Size) {
-  require identical(fuller, Fridge { ..fridge, lines: fuller.lines })
-  require cable < fridge.cables.size, plate < fridge.plates.size
-  claim conduction.of(fridge, fridge.cables[cable], plate)
-    == conduction.of(fuller, fridge.cables[cable], plate)
 }
