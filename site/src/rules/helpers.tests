@@ -1,4 +1,5 @@
-import ./attenuators { Attenuator }
+import random { Rng }
+import ./attenuators { Attenuator, Decibels }
 import ./cable { Cable, Layer, Material }
 import ./conductivity { Point, Table }
 import ./fridge { Fridge, Plate }
@@ -38,3 +39,69 @@ pub fn small_fridge() -> Fridge {
     materials: [Material { name: "Alloy", table: table_of([(1.0, 1.0), (100.0, 100.0)]) }],
   }
 }
+
+// Plates and tables take their temperatures from this one list, so that a table often ends just
+// where a cable does.
+pub const ladder: List<F64> = [400.0, 300.0, 77.0, 45.0, 10.0, 4.0, 1.0, 0.5, 0.1, 0.02, 0.01]
+
+// A refrigerator of 1 to 6 plates, whose lines mix cables of several layers and materials.
+pub fn varied_fridge(seed: Int) -> Fridge {
+  var rng = random.new(seed)
+  kelvins = rungs(edit rng, 2 + rng.below(6))
+  plates = List.filled_by(kelvins.size - 1, at => Plate {
+    name: "Plate {at}",
+    kelvin: kelvins[at + 1],
+    capacity: min(kelvins[at] * kelvins[at] * scatter(edit rng, 1e-5, 0.1), 1000.0),
+    other_load: if rng.below(2) == 0 { 0.0 } else { kelvins[at] * scatter(edit rng, 1e-7, 1e-5) },
+    length: scatter(edit rng, 50.0, 2000.0),
+  })
+
+  Fridge {
+    top: kelvins[0],
+    plates,
+    lines: List.filled_by(1 + rng.below(3), at => varied_line(edit rng, "Line {at}", plates.size)),
+    cables: List.filled_by(3, at => varied_cable(edit rng, "Cable {at}")),
+    materials: List.filled_by(4, at => Material {
+      name: "Material {at}",
+      table: varied_table(edit rng),
+    }),
+  }
+}
+
+fn varied_line(edit rng: Rng, name: Str, plates: Size) -> Line {
+  reach = 1 + rng.below(plates)
+  Line {
+    name,
+    count: rng.below(5),
+    cables: List.filled_by(reach, _ => Size(rng.below(3))),
+    attenuators: List.filled_by(rng.below(4), _ => Attenuator {
+      decibels: Decibels.units(1 + rng.below(300)),
+      plate: rng.below(reach),
+    }),
+    signal: if rng.below(4) == 0 { none } else { F64(-rng.below(50)) },
+  }
+}
+
+fn varied_cable(edit rng: Rng, name: Str) -> Cable {
+  layers = List.filled_by(1 + rng.below(3), at => Layer {
+    material: rng.below(4),
+    diameter: 0.3 * F64(at) + scatter(edit rng, 0.05, 0.25),
+  })
+
+  Cable { name, strands: 1 + rng.below(3), layers }
+}
+
+fn varied_table(edit rng: Rng) -> Table {
+  kelvins = rungs(edit rng, 2 + rng.below(ladder.size - 1))
+  table_of(kelvins.reversed().map(kelvin => (kelvin, kelvin * scatter(edit rng, 0.01, 1.0))))
+}
+
+// Some of the ladder's temperatures, from the warmest.
+fn rungs(edit rng: Rng, count: Size) -> List<F64> {
+  var kept = copy ladder
+  while kept.size > count { _ = kept.remove(rng.below(kept.size)) }
+
+  kept
+}
+
+fn scatter(edit rng: Rng, low: F64, high: F64) -> F64 { low * (high / low).pow(rng.float()) }
