@@ -33,3 +33,7 @@ pub fn open_panel(fridge: Fridge, panel: Str) -> BrowserTab {
   tab.click(css("[role=tab]", text: panel))
   tab
 }
+
+pub fn stored_fridge(tab: BrowserTab) -> Fridge {
+  json.try_decode<Fridge>(tab.stored(:local, "refrigerator") else "") else panic("none is saved")
+}
