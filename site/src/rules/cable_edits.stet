@@ -8,16 +8,34 @@ import ./refusal { refuse }
 import ./units
 
 pub fn duplicate_cable(edit fridge: Fridge, at: Size) {
+  claim fridge == Fridge { ..old fridge, cables: fridge.cables }
+  claim fridge.cables.last() is some(added)
+    and fridge.cables == old fridge.cables + [Cable { ..(old fridge).cables[at], name: added.name }]
+
   name = names.unused("Cable", fridge.cables.map(cable => cable.name))
   fridge.cables.push(Cable { ..fridge.cables[at], name })
 }
 
 pub fn duplicate_material(edit fridge: Fridge, at: Size) {
+  claim fridge == Fridge { ..old fridge, materials: fridge.materials }
+  claim fridge.materials.last() is some(added)
+    and fridge.materials
+      == old fridge.materials + [Material { ..(old fridge).materials[at], name: added.name }]
+
   name = names.unused("Material", fridge.materials.map(material => material.name))
   fridge.materials.push(Material { ..fridge.materials[at], name })
 }
 
 pub fn remove_cable(edit fridge: Fridge, at: Size) {
+  claim fails == any line in old fridge.lines { line.cables.has(at) }
+
+  // The harm is a line that's given another cable as they're renumbered.
+  claim fridge.lines.size == old fridge.lines.size and every kind, line in old fridge.lines {
+    fridge.lines[kind].cables.size == line.cables.size and every plate, cable in line.cables {
+      fridge.cables[fridge.lines[kind].cables[plate]] == (old fridge).cables[cable]
+    }
+  }
+
   if fridge.lines.first_where(line => line.cables.has(at)) is some(line) {
     refuse("{fridge.cables[at].name} can't be removed while {line.name} lines use it.")
   }
@@ -27,6 +45,18 @@ pub fn remove_cable(edit fridge: Fridge, at: Size) {
 }
 
 pub fn remove_material(edit fridge: Fridge, at: Size) {
+  claim fails == any cable in old fridge.cables {
+    any layer in cable.layers { layer.material == at }
+  }
+
+  // The harm is a layer that's given another table as they're renumbered.
+  claim fridge.cables.size == old fridge.cables.size and every which, cable in old fridge.cables {
+    fridge.cables[which].layers.size == cable.layers.size and every depth, layer in cable.layers {
+      fridge.materials[fridge.cables[which].layers[depth].material]
+        == (old fridge).materials[layer.material]
+    }
+  }
+
   if fridge.cables.first_where(cable => cable.uses(at)) is some(cable) {
     refuse("{fridge.materials[at].name} can't be removed while {cable.name} is made of it.")
   }
