@@ -5,7 +5,7 @@ import ./rules/example
 import ./rules/fridge { Fridge }
 import ./rules/line { Line }
 import ./rules/plate_edits
-import ./rules/helpers { small_fridge, table_of }
+import ./rules/helpers { faint_fridge, small_fridge, table_of }
 
 with test_tabs
 
@@ -28,6 +28,25 @@ test "each kind of line has its own answer" {
   choose(tab, "Sensor")
   expect verdict(tab) == "25 more Sensor lines fit"
   expect tab.texts(css(".verdict b")) == ["Upper"]
+}
+
+test "the sentence under the answer has the heat of the chosen kind" {
+  var fridge = small_fridge()
+  fridge.plates[1].capacity = 0.01
+  tab = open_with(fridge)
+  choose(tab, "Sensor")
+
+  // Middle has 4,275 µW of load, and a drive line would bring it 1,395 µW.
+  expect verdict(tab) == "11 more Sensor lines fit"
+  expect tab.texts(css(".verdict p"))
+    == ["Middle runs out first. It has 5.73 mW to spare, and each line brings it 495 µW."]
+}
+
+test "lines that bring no heat have no limit, and their table is still warned of" {
+  tab = open_with(faint_fridge())
+  expect verdict(tab) == "∞ Drive lines have no limit"
+  expect tab.texts(css(".kinds .spare")) == ["+∞", "+∞"]
+  expect tab.is_visible("Alloy, from 1 K down to 500 mK.")
 }
 
 test "plates that run out together are both named" {

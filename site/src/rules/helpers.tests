@@ -40,6 +40,15 @@ pub fn small_fridge() -> Fridge {
   }
 }
 
+// No line brings this refrigerator as much as a femtowatt.
+pub fn faint_fridge() -> Fridge {
+  var fridge = small_fridge()
+  fridge.lines[0].signal = none
+  fridge.cables[0].layers[0].diameter = 0.1
+  fridge.materials[0].table = table_of([(1.0, 1e-12), (100.0, 1e-12)])
+  fridge
+}
+
 // Plates and tables take their temperatures from this one list, so that a table often ends just
 // where a cable does.
 pub const ladder: List<F64> = [400.0, 300.0, 77.0, 45.0, 10.0, 4.0, 1.0, 0.5, 0.1, 0.02, 0.01]
@@ -79,6 +88,7 @@ fn varied_line(edit rng: Rng, name: Str, plates: Size) -> Line {
       plate: rng.below(reach),
     }),
     signal: if rng.below(4) == 0 { none } else { F64(-rng.below(50)) },
+    frequency: scatter(edit rng, 0.1, 20.0),
   }
 }
 

@@ -1,6 +1,6 @@
 import ./conduction { Warning }
 import ./example
-import ./helpers { is_close, small_fridge, table_of }
+import ./helpers { is_close, small_fridge, table_of, varied_fridge }
 
 const microwatt = 1_000_000_000
 
@@ -67,4 +67,19 @@ test "the most heat that can be entered is still counted" {
   fridge.lines[0].count = 100_000
   fridge.lines = List.filled(12, fridge.lines[0])
   expect headroom.of(of(fridge).map(plate => plate.budget(0))) == :overloaded([0, 1, 2])
+}
+
+test "each source's figure, and the part that's a guess, count every kind of line" (seed: Int) {
+  fridge = varied_fridge(seed)
+  for load in of(fridge) {
+    var guessed: i128 = 0
+    for kind, line in fridge.lines {
+      guessed += line.count * load.one_line[kind].extended
+      for cause in Cause.all {
+        expect load.from(:line(kind, cause)) == line.count * load.one_line[kind].by(cause)
+      }
+    }
+
+    expect load.extended() == guessed
+  }
 }

@@ -42,6 +42,27 @@ pub fn is_guessed(fridge: Fridge, material: Size, plate: Size) -> Bool {
     and steps_to(fridge, plate).any(((cold, warm)) => is_beyond(points, cold, warm))
 }
 
+// The thermal photons at a line's end. The top and each plate give off some, of which a part gets
+// past the attenuators below.
+pub fn noise(fridge: Fridge, line: Line) -> F64 {
+  var photons = glow(line, fridge.top) * passed_from(line, 0)
+  for plate in 0..line.cables.size {
+    photons += glow(line, fridge.plates[plate].kelvin)
+      * (passed_from(line, plate + 1) - passed_from(line, plate))
+  }
+
+  photons
+}
+
+fn glow(line: Line, kelvin: F64) -> F64 {
+  1.0 / ((0.04799243073 * line.frequency / kelvin).exp() - 1.0)
+}
+
+fn passed_from(line: Line, plate: Size) -> F64 {
+  tenths = line.attenuators.filter(part => part.plate >= plate).sum(part => part.decibels.units)
+  10.0.pow(-F64(tenths) / 100.0)
+}
+
 // The signal that gets past all the attenuators above a plate.
 fn reaching(line: Line, plate: Size) -> F64 {
   level = line.signal else return 0.0

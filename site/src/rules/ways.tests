@@ -1,6 +1,7 @@
 import ./attenuators { Attenuator, Rating }
 import ./example
-import ./helpers { small_fridge }
+import ./helpers { faint_fridge, is_close, small_fridge, varied_fridge }
+import ./model
 import ./signal { Dbm }
 
 data Part { decibels: Rating, plate: Plate }
@@ -78,4 +79,20 @@ test "with too many ways to try, the smallest attenuators stay put" {
   found = spreads.of(line, 200)
   expect found.placements.size == 125 and found.unmoved == 2
   expect found.placements.all(placement => placement[0] == 4 and placement[2] == 4)
+}
+
+test "each way's noise agrees with a plain model, for any kind of line" (seed: Int) {
+  fridge = varied_fridge(seed)
+  for kind, line in fridge.lines {
+    for way in compare(fridge, loads.of(fridge), kind).ways {
+      var moved = copy line
+      moved.spread(way.placement)
+      expect is_close(way.noise, model.noise(fridge, moved), within: 1e-6)
+    }
+  }
+}
+
+test "a way with no limit fits more lines than one that has a limit" {
+  limited = compare_first(small_fridge()).present()
+  expect compare_first(faint_fridge()).present().rank() > limited.rank()
 }

@@ -1,6 +1,7 @@
 import test_tabs { BrowserTab, css }
 import ../pages { choose, open_with }
 import ../rules/helpers { small_fridge }
+import ../rules/line { Line }
 
 with test_tabs
 
@@ -26,6 +27,15 @@ test "each plate shows its load, its sources and its room" {
   expect tab.texts(css(".room")) == ["Room for 25", "Room for 11", "Runs out after 6"]
   choose(tab, "Sensor")
   expect tab.texts(css(".room")) == ["Runs out after 25", "Room for 31"]
+}
+
+test "a third kind of line is listed with its own heat" {
+  var fridge = small_fridge()
+  fridge.lines.push(Line { name: "Heater", count: 4, cables: [0], signal: 10.0 })
+
+  // Each brings 49.5 mW by its wire, and 10 mW of signal.
+  expect open_with(fridge).texts(css(".sources"))[0]
+    == "Drive 99 mW Sensor 149 mW Heater 238 mW Other 500 mW"
 }
 
 test "a bar is divided by source, and then shows what the extra lines would take" {
