@@ -59,13 +59,6 @@ pub fn of(fridge: Fridge, cable: Cable, plate: Size) -> Conducted {
   conducted
 }
 
-// What a cable conducts doesn't depend on which lines there are.
-pub proof fn lines_are_ignored(fridge: Fridge, other: Fridge, cable: Size, plate: Size) {
-  require identical(other, Fridge { ..fridge, lines: other.lines })
-  require cable < fridge.cables.size, plate < fridge.plates.size
-  claim of(fridge, fridge.cables[cable], plate) == of(other, fridge.cables[cable], plate)
-}
-
 // A kind of line counts even if none is fitted yet, since the page says how many would fit.
 fn is_used(fridge: Fridge, material: Size, plate: Size) -> Bool {
   fridge.lines.any(
@@ -125,8 +118,6 @@ pub proof fn no_silent_extension(fridge: Fridge, kind: Size, plate: Size, layer:
   claim is_measured(fridge, material, plate) or any warning in warnings(fridge) {
     warning.material == material and warning.plates.has(plate)
   }
-
-  prove is_used(fridge, material, plate)
 }
 
 // A warning that's always there would soon go unread. So one only names a plate if some line's

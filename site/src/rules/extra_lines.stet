@@ -1,5 +1,4 @@
 // The page's answer for one kind of line, and the claims that it holds once those lines are fitted.
-import ./conduction
 import ./fridge { Fridge }
 import ./headroom { Budget, Headroom }
 import ./heat

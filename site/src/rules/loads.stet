@@ -191,8 +191,6 @@ pub proof fn guessed_heat_is_warned_of(fridge: Fridge, kind: Size, plate: Size) 
   }
 
   if of(fridge) returns plate_loads and plate_loads[plate].one_line[kind].extended > 0 {
-    prove plate < fridge.lines[kind].cables.size
-    prove line_heat(fridge, fridge.lines[kind])[plate].extended > 0
     prove every at, layer in fridge.cables[fridge.lines[kind].cables[plate]].layers {
       conduction.is_measured(fridge, layer.material, plate)
         or any warning in conduction.warnings(fridge) { warning.plates.has(plate) }

@@ -1,7 +1,6 @@
 // Compares ways of spreading a line's attenuators. Warm plates can take their heat, so more lines
 // fit, but only cold ones make a line quiet.
 import ./attenuators { Decibels }
-import ./conduction
 import ./extra_lines
 import ./fridge { Fridge }
 import ./headroom { Budget, Headroom }

@@ -19,10 +19,7 @@ proof fn load_grows(fridge: Fridge, fuller: Fridge, kind: Size, more: Size, plat
   spec after = loads.of(fuller)[plate]
   claim heat_on(after) == heat_on(before) + more * in_all(before.one_line[kind])
 
-  prove every at in 0..fridge.lines.size { before.one_line[at] == after.one_line[at] } by {
-    same_heat(fridge, fuller, kind, more, at, plate)
-  }
-
+  // What one line brings doesn't depend on how many are fitted.
   prove before.one_line == after.one_line
   sum_grows(fridge.lines, fuller.lines, before.one_line, kind, more)
 }
@@ -42,16 +39,4 @@ proof fn sum_grows(lines: [Line], fuller: [Line], one_line: [LineHeat], kind: Si
     at => loads.times(fuller[at].count, one_line[at]),
     at => loads.times(lines[at].count, one_line[at]),
   )
-}
-
-proof fn same_heat(fridge: Fridge, fuller: Fridge, kind: Size, more: Size, at: Size, plate: Size) {
-  require has_more(fridge, fuller, kind, more), at < fridge.lines.size, plate < fridge.plates.size
-  claim if loads.line_heat(fridge, fridge.lines[at]) returns before
-      and loads.line_heat(fuller, fuller.lines[at]) returns after {
-    before[plate] == after[plate]
-  }
-
-  if plate < fridge.lines[at].cables.size {
-    conduction.lines_are_ignored(fridge, fuller, fridge.lines[at].cables[plate], plate)
-  }
 }

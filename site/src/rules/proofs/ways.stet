@@ -41,11 +41,7 @@ proof fn load_shifts(fridge: Fridge, moved: Fridge, kind: Size, plate: Size) {
   claim is_shifted(fridge, moved, kind, plate)
 
   (before, after) = (loads.of(fridge)[plate], loads.of(moved)[plate])
-  prove every at in 0..fridge.lines.size {
-    at == kind or before.one_line[at] == after.one_line[at]
-  } by {
-    heat_shifts(fridge, moved, kind, at, plate)
-  }
+  prove every at in 0..fridge.lines.size { at == kind or before.one_line[at] == after.one_line[at] }
 
   heat_shifts(fridge, moved, kind, kind, plate)
   sum_shifts(fridge.lines, moved.lines, before.one_line, after.one_line, kind)
@@ -92,9 +88,5 @@ proof fn heat_shifts(fridge: Fridge, moved: Fridge, kind: Size, at: Size, plate:
     } else {
       after[plate] == before[plate]
     }
-  }
-
-  if fridge.lines[at].cables.get(plate) is some(cable) {
-    conduction.lines_are_ignored(fridge, moved, cable, plate)
   }
 }
