@@ -29,7 +29,9 @@ in Chromium.
 - **Add or remove a plate** under Plates. A new plate and the one below it each get half of the
   cable length that was there. If that was under 20 mm, the plate isn't added, and the page says
   why. A plate added below the last gets the same length as the last. Removing a plate adds its
-  length to that of the plate below, if there is one, up to the limit of 10,000 mm.
+  length to that of the plate below, if there is one, up to the limit of 10,000 mm. A line that goes
+  on down has, for that whole length, the cable that it had below the removed plate. That plate's
+  attenuators go to the plate above, or to the one below if there's none, and no others move.
 
 Your work is kept in the browser, and Download and Open move it as a file. Any change can be undone
 until the page is reloaded, or another tab makes one. The example's figures and tables are typical
@@ -37,24 +39,47 @@ ones, and aren't taken from any maker's data sheet.
 
 ## The rules, and how they're checked
 
-**The number of extra lines is whole, and is set by the plate that runs out first.** Given each
-plate's capacity, its load and the heat of one line, it's proved that this many lines overload no
-plate, and that one more overloads just the plates that are named. If a plate is over its capacity
-already, it's proved that the answer says so instead. Working out those three heats is only tested,
-but for two proved steps: a signal's heat on the plates and its leftover add up to the power that
-went in, and a plate's sources add up to its other load plus the heat of all its lines.
+Every proof here is about calls that return, so none rules out a panic. No proof says what's drawn.
+
+**The number of extra lines is whole, and is set by the plate that runs out first.**
+
+- Proved: a plate's load is its other load plus the heat of every fitted line, and each share of it
+  has just the heat of the source that it names. If the promised lines are fitted, or fewer, and the
+  loads are worked out again, no plate is over the capacity that was entered. One more overloads
+  just the plates that are named, and at least one is. If a plate is over already, the answer says
+  so instead. Past the 100,000 lines that can be entered, the same is proved of the present load
+  plus that many lines' heat.
+- Proved: the answer that's worked out for each way in Compare is the one that the refrigerator has
+  once that way is used.
+- The proofs stop at what one cable conducts, at what part of a signal each attenuator takes, and at
+  turning watts into femtowatts. Those are only tested, by hand and against a plain model on varied
+  refrigerators. It is proved that a signal's heat and its leftover add up to the power that went
+  in. That the page asks about the right refrigerator and kind of line is only tested.
 
 **Moving attenuators keeps their total decibels exactly the same.** Sizes are exact tenths of a
-decibel. It's proved that a line has the same attenuators and the same total after one is moved, a
-way is used, the line's end is moved, or a plate is added or removed. It's also proved that the
-decibels on the plates add up to that total in every way that's compared. That the comparison finds
-every way, and picks the best, is only tested.
+decibel.
 
-**Conductivity is never extended beyond its table without a visible warning.** It's proved that if
-any layer of any line spans more than its material's table, the list of warnings names that material
-and that plate. It's also proved that heat is only counted as extended where a table falls short.
-Drawing the warnings is only tested. They show under the answer, where they can't be dismissed, and
-beside each plate that they affect.
+- Proved: a line has the same attenuators and the same total after one is moved, a way is used, the
+  line's end is moved, or a plate is added or removed. So is where each one ends up. It goes to the
+  plate that was asked for, or to the new last plate of a line that's cut short, or to the neighbor
+  of a plate that's removed, and otherwise stays on its plate. Each one counts on its own plate, and
+  the decibels on the plates add up to the total in every way that's compared.
+- Proved for every handler on the page: none changes the attenuators that a line has, or their
+  sizes, unless it adds or removes an attenuator or a kind of line, or is Open, Reset, Undo, Redo or
+  an entry in a text field. This rests on Stet's experimental model of a page.
+- Only tested: those exceptions, that each field changes its own value and no other, that a drag
+  asks for the right attenuator and plate, and that the comparison finds every way and picks the
+  best.
+
+**Conductivity is never extended beyond its table without a visible warning.**
+
+- Proved: the list of warnings names a material and a plate if, and only if, some line's cable to
+  that plate has that material, and its table has no point as cold as the plate or none as warm as
+  what's above. That's the span over which the table is integrated. Any heat that's counted as
+  extended is on a plate that's warned of. The compiler checks that nothing but the loads and a
+  material's chart extends a table.
+- Only tested: drawing the warnings. They show under the answer, where they can't be dismissed, and
+  beside each plate that they affect.
 
 **Adding a plate changes no length from the top flange to a plate that was there, and removing it
 again leaves the refrigerator exactly as it was.** It's proved that a new plate cuts one length into
@@ -63,10 +88,16 @@ changes nothing. Given that two halves add up to the whole with no rounding, it'
 new plate can be removed, and that this gives back the same refrigerator. That fact about halves is
 only tested, and so is that a plate is added whenever there's room for it.
 
+**An edit changes only what it's about.** It's proved that a refused table or entry saves nothing,
+and that a table that's taken changes only its own material. Which tables and entries are refused is
+only tested. It's proved that removing a cable or a material is refused just if something uses it,
+and leaves every line with the same cables, or every layer with the same material. It's also proved
+that a copy of a cable, a material or a kind of line is of the one that was asked for.
+
 That plates get colder downward, and that no line needs a missing plate, cable or material, is
-checked at every change and whenever a file is opened. The integrals, the noise, the reading of
-units and tables, that a refused table changes no figure, and all that the page draws are only
-tested, mostly against a small refrigerator whose loads can be worked out by hand.
+checked at run time, at every change and whenever a file is opened. The noise, the reading of units
+and tables, and all that the page draws are only tested, mostly against a small refrigerator whose
+loads can be worked out by hand.
 
 ## What the brief left open
 
@@ -82,14 +113,16 @@ tested, mostly against a small refrigerator whose loads can be worked out by han
   photons that reach the line's end. A way moves the attenuators that a line has, and never splits
   one. It applies to all the lines of that kind, whether fitted or extra.
 - If there are more than 1,500 ways, the smallest attenuators stay put, and the page says so.
-- Heat is rounded to the femtowatt, and a line that fills a plate exactly still fits. There's no
-  safety margin, and a plate's temperature doesn't change with its load.
+- One line's heat is rounded to the femtowatt, so an answer in the millions may be off in its last
+  digits. A line that fills a plate exactly still fits. There's no safety margin, and a plate's
+  temperature doesn't change with its load.
 - There can be 10 plates, 12 kinds of line, and 12 attenuators on a line.
 
 ## The code
 
-site/src/rules/ has the physics and the claims, with no vars or views. site/src/workbench.stet has
-the state, and site/src/views/ draws it.
+site/src/rules/ has the physics and its claims, with no vars or views. Its proofs/ has the lemmas,
+and model.tests has the plain model. site/src/workbench.stet has the state, and site/src/views/
+draws it. The claims about the whole page are at the top of site/src/app.stet.
 
 The page uses Stet's look, data tables, sortable board, code field, tabs, toasts, tooltips,
 shortcuts, file button and undo. It leaves these parts:
