@@ -78,3 +78,11 @@ test "a table headed W/mK is taken" {
   expect spares(tab) == "+41 +59 +942 +913" and tab.count(css(".problem")) == 0
   expect not tab.has_text(css(".extensions"), "Stainless steel")
 }
+
+test "a row with an empty cell is refused, and doesn't end the warning" {
+  tab = open_panel(example.refrigerator(), "Materials")
+  use_table(tab, "Stainless steel", "0,01\t0,001\n4,2\t0,28\n77,4\t7,9\n295,2\t")
+  expect tab.has_text(css(".extensions"), "Stainless steel") and tab.is_disabled("Undo")
+  expect tab.texts(css(".problem"))
+    == ["Line 4 should have two numbers, as in 4 0.27. The figures still use the last table."]
+}
