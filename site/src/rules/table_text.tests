@@ -66,3 +66,38 @@ test "a table is taken as it's written if it's headed K and W/m·K, and is other
     expect read(text) fails Refusal { reason }
   }
 }
+
+// Numbers as they're written in various places, with their values.
+const with_points: List<(Text, F64)> = [("0.5", 0.5), ("4.2", 4.2), ("2.5E+1", 25.0), ("77", 77.0)]
+const with_commas: List<(Text, F64)> = [("0,5", 0.5), ("4,2", 4.2), ("2,5E+1", 25.0), ("77", 77.0)]
+
+test "a table is taken as it's written, whatever parts each row's cells" {
+  (numbers, gaps) = each(
+    (with_points, ["\t", "\t\t", ";", " ; ", " ", "   ", ", "].list()),
+    (with_points, [",", ", "].list()),
+    (with_commas, ["\t", "\t\t", ";", " ; ", " ", "   ", ", "].list()),
+  )
+  (usual, other, odd_row) = (each(gaps), each(gaps), each(0..numbers.size))
+  rows = List.filled_by(numbers.size, at => {
+    "{numbers[at].0}{if at == odd_row { other } else { usual }}{numbers[at].0}"
+  })
+
+  expect read(rows.join("\n")) == table_of(numbers.map(((_, value)) => (value, value)))
+}
+
+// The harm is a point that nobody measured, made from the two halves of one number.
+test "a row that has just one number is refused, however the table is written" {
+  (gap, pairs, lone) = each(
+    ("\t", each(with_points, with_commas), each("9", "9.5", "9,5", "1,200", "1,200.5", "1 200")),
+    (";", each(with_points, with_commas), each("9", "9.5", "9,5", "1,200", "1,200.5", "1 200")),
+    (" ", each(with_points, with_commas), each("9", "9.5", "9,5", "1,200", "1,200.5")),
+    (", ", with_commas, each("9", "9,5")),
+    (each(",", ", "), with_points, each("9", "9.5")),
+  )
+  var rows = pairs.map(((number, _)) => "{number}{gap}{number}")
+  at = each(0..=rows.size)
+  rows.insert(at, each("{lone}{gap}", "{gap}{lone}"))
+  expect read(rows.join("\n")) fails Refusal {
+    reason: "Line {at + 1} should have two numbers, as in 4 0.27.",
+  }
+}
