@@ -21,6 +21,10 @@ in Chromium.
   cards.
 - **Enter your own refrigerator** under Plates, Lines, Cables and Materials. A field takes a unit,
   as in `20 mK` or `19 uW`, and a conductivity table can be pasted from a spreadsheet.
+- **Each row of a table has two numbers,** parted by a tab, a semicolon, spaces or a comma. A row
+  with a tab or a semicolon is parted only there. A comma with no space after it parts numbers only
+  if commas do in every row, and is otherwise a decimal comma. `1,250` could be either of two
+  numbers, so it's refused.
 - **Give a table in K and W/m·K,** since nothing is converted. Heading lines above its rows are
   skipped, but the table is refused if one has `cm`, `mW`, `µW` (with either mu) or `uW`, in those
   capitals, or has `mK` with no `W` earlier on that line, so `W/mK` passes. Other units aren't

@@ -11,9 +11,10 @@ pub fn write(material: Table) -> Text {
 // The rows may be in any order, and may have lines of headings above them. Nothing is converted.
 pub fn read(text: Str) -> Table {
   var points = List<Point>()
+  at_commas = is_comma_separated(text)
   for at, line in text.lines() {
-    row = cells(line)
-    is_heading = points.is_empty() and row.all(cell => units.read_number(cell) is none)
+    row = if at_commas and not line.has('\t') { parts(line, ',') } else { cells(line) }
+    is_heading = points.is_empty() and not has_number(line)
     if is_heading and names_other_units(line) {
       refuse("Line {at + 1} names other units. The columns must be in K and W/m·K.")
     }
@@ -42,12 +43,30 @@ fn names_other_units(heading: Str) -> Bool {
   before_watts.contains("mK") or other_units.any(unit => heading.contains(unit))
 }
 
-// A comma only parts cells if nothing else does, since otherwise it may be a decimal comma.
-fn cells(line: Str) -> List<Text> {
-  spaced = line.replace(";", " ").replace(", ", " ").trim().replace("\t", " ")
-  parts = spaced.split(if spaced.has(' ') { ' ' } else { ',' }).list()
-  parts.filter(part => not part.is_empty()).map(part => Text(part))
+fn has_number(line: Str) -> Bool {
+  words = parts(line.replace(";", " ").replace(", ", " ").replace("\t", " "), ' ')
+  (if words.size == 1 { parts(words[0], ',') } else { words }).any(word => is_number(word))
 }
+
+// A bare comma may be inside a number, so it only parts cells if no row needs anything else to.
+fn is_comma_separated(text: Str) -> Bool {
+  not text.lines().any(line => is_pair(cells(line)) and not is_pair(parts(line, ',')))
+}
+
+// A tab or a semicolon is a cell's edge even beside an empty cell, so a row that has one isn't
+// parted at its spaces too.
+fn cells(line: Str) -> List<Text> {
+  tabbed = line.replace(";", "\t")
+  if tabbed.has('\t') { parts(tabbed, '\t') } else { parts(line.replace(", ", " "), ' ') }
+}
+
+fn parts(line: Str, separator: Ascii) -> List<Text> {
+  line.split(separator).list().map(part => Text(part.trim())).filter(part => not part.is_empty())
+}
+
+fn is_pair(row: [Text]) -> Bool { row.size == 2 and row.all(cell => is_number(cell)) }
+
+fn is_number(cell: Str) -> Bool { units.read_number(cell) is not none }
 
 fn read_point(row: [Text], line: Int) -> Point {
   [some(kelvin), some(conductivity)] = row.map(cell => units.read_number(cell))
