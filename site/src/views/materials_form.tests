@@ -86,3 +86,11 @@ test "a row with an empty cell is refused, and doesn't end the warning" {
   expect tab.texts(css(".problem"))
     == ["Line 4 should have two numbers, as in 4 0.27. The figures still use the last table."]
 }
+
+test "a first row that can't be read is refused, and isn't skipped as a heading" {
+  tab = open_panel(example.refrigerator(), "Materials")
+  use_table(tab, "Stainless steel", "4,222\t1,250\n0,01\t0,001\n300\t15,3")
+  expect tab.texts(css(".problem"))
+    == ["Line 1 should have two numbers, as in 4 0.27. The figures still use the last table."]
+  expect tab.is_disabled("Undo")
+}
