@@ -102,3 +102,31 @@ test "a row that has just one number is refused, however the table is written" {
     reason: "Line {at + 1} should have two numbers, as in 4 0.27.",
   }
 }
+
+// The harm is a row that goes missing because it comes first, where the headings are.
+test "a row that can't be read is refused wherever it stands" {
+  (before, after) = each(("", ""), ("", "K"), ("", " K"), ("", "*"), ("~", ""), ("\"", "\""))
+  (kelvin, conductivity) = each(("4,222", "1,250"), ("4.2.", "0.3."), ("4±0.1", "3×10⁻¹"))
+  gap = each("\t", ";", " ", ", ", "\u{a0}")
+  var rows: List<Text> = ["1\t0.06", "300\t15.3"]
+  at = each(0..=rows.size)
+  rows.insert(at, "{before}{kelvin}{after}{gap}{before}{conductivity}{after}")
+  (heading, line) = each(("", at + 1), ("T\tk\n", at + 2))
+  expect read(heading + rows.join("\n")) fails Refusal {
+    reason: "Line {line} should have two numbers, as in 4 0.27.",
+  }
+}
+
+test "a heading may have digits in it" {
+  heading = each(
+    "316L",
+    "SS304, measured 2019-03-01",
+    "Al 6061-T6",
+    "Coax 2,19mm",
+    "T/K\tk/(W m^-1 K^-1)",
+    "T (K);k (Wm-1K-1) [12]",
+    "Сталь Х18Н10Т, лист Б2",
+    "-----\t-----",
+  )
+  expect read("{heading}\n1\t0.06\n300\t15.3") == table_of([(1.0, 0.06), (300.0, 15.3)])
+}
