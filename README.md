@@ -24,7 +24,8 @@ in Chromium.
 - **Each row of a table has two numbers,** parted by a tab, a semicolon, spaces or a comma. A row
   with a tab or a semicolon is parted only there. A comma with no space after it parts numbers only
   if commas do in every row, and is otherwise a decimal comma. `1,250` could be either of two
-  numbers, so it's refused.
+  numbers, so it's refused. A line counts as a row, and never as a heading, if it has a number or
+  two words that start with digits.
 - **Give a table in K and W/m·K,** since nothing is converted. Heading lines above its rows are
   skipped, but the table is refused if one has `cm`, `mW`, `µW` (with either mu) or `uW`, in those
   capitals, or has `mK` with no `W` earlier on that line, so `W/mK` passes. Other units aren't

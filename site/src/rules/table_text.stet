@@ -1,5 +1,6 @@
 // A conductivity table as text, with a temperature and a conductivity on each line. That's what two
 // columns of a spreadsheet give when they're pasted.
+import unicode
 import ./conductivity { Conductivity, Kelvin, Point, Table }
 import ./refusal { refuse }
 import ./units
@@ -14,7 +15,7 @@ pub fn read(text: Str) -> Table {
   at_commas = is_comma_separated(text)
   for at, line in text.lines() {
     row = if at_commas and not line.has('\t') { parts(line, ',') } else { cells(line) }
-    is_heading = points.is_empty() and not has_number(line)
+    is_heading = points.is_empty() and not looks_like_row(row)
     if is_heading and names_other_units(line) {
       refuse("Line {at + 1} names other units. The columns must be in K and W/m·K.")
     }
@@ -43,9 +44,22 @@ fn names_other_units(heading: Str) -> Bool {
   before_watts.contains("mK") or other_units.any(unit => heading.contains(unit))
 }
 
-fn has_number(line: Str) -> Bool {
-  words = parts(line.replace(";", " ").replace(", ", " ").replace("\t", " "), ' ')
-  (if words.size == 1 { parts(words[0], ',') } else { words }).any(word => is_number(word))
+// A row that can't be read mustn't pass for a heading, or it would go missing without a word. A
+// heading may have one word that starts as a number does, such as 316L.
+fn looks_like_row(row: [Text]) -> Bool {
+  spaced = unicode.words(row.join(" ").replace(", ", " ")).map(word => Text(word))
+  words = if spaced.size == 1 { parts(spaced[0], ',') } else { spaced }
+  words.any(word => is_number(word)) or words.count(word => starts_as_number(word)) >= 2
+}
+
+// Any sign or quote in front is passed over.
+fn starts_as_number(word: Str) -> Bool {
+  for character in word.chars {
+    if character.is_digit() { return true }
+    if unicode.is_letter(character) { return false }
+  }
+
+  false
 }
 
 // A bare comma may be inside a number, so it only parts cells if no row needs anything else to.

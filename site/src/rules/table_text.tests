@@ -25,6 +25,8 @@ test "a table with a mistake is refused whole" {
     ("1 1\n\n2 2 2", "Line 3 should have two numbers, as in 4 0.27."),
     ("1 1\nabout here\n2 2", "Line 2 should have two numbers, as in 4 0.27."),
     ("4,2\t\n10,5\t", "Line 1 should have two numbers, as in 4 0.27."),
+    ("4,0.3,from the maker\n10,0.9\n20,2", "Line 1 should have two numbers, as in 4 0.27."),
+    ("4;0,3 W/mK\n10;0,9 W/mK", "Line 1 should have two numbers, as in 4 0.27."),
     ("0 1\n2 2", "Line 1 needs a temperature from 0.0001 to 1000 K."),
     ("1 1\n2 0", "Line 2 needs a conductivity from 1e-12 to 100000 W/m·K."),
   ] {
