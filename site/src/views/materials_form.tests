@@ -94,3 +94,15 @@ test "a first row that can't be read is refused, and isn't skipped as a heading"
     == ["Line 1 should have two numbers, as in 4 0.27. The figures still use the last table."]
   expect tab.is_disabled("Undo")
 }
+
+test "a refused table is still there to be mended after a look at another panel" {
+  tab = open_panel(example.refrigerator(), "Materials")
+  text = "0.01 0.01\n4 2.7\n77 7g\n300 153"
+  tab.type("Table of Stainless steel", text)
+  tab.click("Compare")
+  expect tab.screen().contains("Line 3 should have two numbers") and tab.is_disabled("Undo")
+  tab.click("Materials")
+  expect tab.value("Table of Stainless steel") == text
+  expect tab.texts(css(".problem"))
+    == ["Line 3 should have two numbers, as in 4 0.27. The figures still use the last table."]
+}

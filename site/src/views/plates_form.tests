@@ -106,3 +106,10 @@ test "a plate isn't added in less than 20 mm of cable" {
   tab.click("Add a plate below 4 K plate")
   expect lengths(tab, ["Plate 6", "Still"]) == ["10 mm", "10 mm"]
 }
+
+test "the page says that an entry wasn't used, even if the next click is on another panel" {
+  tab = open_panel(example.refrigerator(), "Plates")
+  tab.type("Capacity of Cold plate", "120 microwatts")
+  tab.click("Compare")
+  expect tab.screen().contains("“120 microwatts” wasn't used.") and tab.is_disabled("Undo")
+}
