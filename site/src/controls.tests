@@ -108,3 +108,87 @@ test "a choice of cable or material, or a removal, changes just the one that it 
   _ = expected.lines.remove(1)
   expect stored_fridge(tab) == expected
 }
+
+// Every field, by its panel. An attenuator, a plate or a layer stands for the others like it.
+const text_fields: List<(Text, List<Text>)> = [
+  (
+    "Plates",
+    [
+      "Temperature of the top flange",
+      "Name of Still",
+      "Temperature of Still",
+      "Capacity of Still",
+      "Other load of Still",
+      "Cable length of Still",
+    ],
+  ),
+  (
+    "Lines",
+    [
+      "Name of Flux",
+      "Number fitted of Flux",
+      "Signal of Flux",
+      "Frequency of Flux",
+      "Size of attenuator 2",
+    ],
+  ),
+  (
+    "Cables",
+    [
+      "Name of Cupronickel coax, 1.19 mm",
+      "Wires per line of Cupronickel coax, 1.19 mm",
+      "Outer diameter of Shield",
+    ],
+  ),
+  ("Materials", ["Name of Cupronickel", "Table of Cupronickel"]),
+]
+
+// Goes from `panel` to another panel, or else to another of the things that it edits.
+fn leave(tab: BrowserTab, panel: Str, stays_in_panel: Bool) {
+  if not stays_in_panel { return tab.click(css("[role=tab]", text: "Compare")) }
+  match panel {
+    "Cables" => tab.type("The cable to edit", "Steel coax, 2.19 mm")
+    "Materials" => tab.type("The material to edit", "PTFE")
+    else => choose(tab, "Drive")
+  }
+}
+
+// The harm is an answer that's taken to be for what was typed, when that was never used.
+test "whatever field is left with text that's refused, the page says so" {
+  set_time_limit(180s)
+  (panel, labels) = each(text_fields)
+  (label, stays_in_panel) = (each(labels), each(false, true))
+  tab = open_at_flux(panel)
+  tab.type(label, "x".repeat(41))
+  leave(tab, panel, stays_in_panel)
+  expect stored_fridge(tab) == example.refrigerator()
+  expect tab.texts(css(".problem, .toast")).any(text => text.contains("wasn't used"))
+}
+
+// The harm is a long table that has to be typed again, or that turns up under another material.
+test "a refused table stays with its own material, whatever is done meanwhile" {
+  set_time_limit(120s)
+  tab = open_at_flux("Materials")
+  for _ in 0..2 { tab.click("Copy as a new material") }
+  copied = tab.value("Table of Material 7")
+  tab.type("Table of Material 7", "1 1\n2")
+  var name = "Material 7"
+  match each("panel", "material", "rename", "removal", "undo") {
+    "panel" => for target in ["Plates", "Materials"] { tab.click(target) }
+    "rename" => {
+      name = "Copper"
+      enter(tab, "Name of Material 7", name)
+    }
+    "removal" => {
+      tab.type("The material to edit", "Material 6")
+      tab.click("Remove Material 6")
+    }
+    "undo" => for target in ["Undo", "Redo"] { tab.click(target) }
+    else => {}
+  }
+
+  tab.type("The material to edit", "Cupronickel")
+  expect tab.value("Table of Cupronickel") == copied and tab.count(css(".problem")) == 0
+  tab.type("The material to edit", name)
+  expect tab.value("Table of {name}") == "1 1\n2" and tab.count(css(".problem")) == 1
+}
