@@ -29,8 +29,10 @@ in Chromium.
 - **Give a table in K and W/m·K,** since nothing is converted. Heading lines above its rows are
   skipped, but the table is refused if one has `cm`, `mW`, `µW` (with either mu) or `uW`, in those
   capitals, or has `mK` with no `W` earlier on that line, so `W/mK` passes. Other units aren't
-  noticed, and the numbers are always taken as K and W/m·K. A refused table's text stays to be
-  mended, and the figures still use the last table.
+  noticed, and the numbers are always taken as K and W/m·K.
+- **What's refused changes no figure.** The reason shows under the field, and again in a notice when
+  you leave the field. A refused table's text stays with its material until you mend it, go back to
+  the last table or reload the page.
 - **Add or remove a plate** under Plates. A new plate and the one below it each get half of the
   cable length that was there. If that was under 20 mm, the plate isn't added, and the page says
   why. A plate added below the last gets the same length as the last. Removing a plate adds its

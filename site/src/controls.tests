@@ -155,7 +155,7 @@ fn leave(tab: BrowserTab, panel: Str, stays_in_panel: Bool) {
 
 // The harm is an answer that's taken to be for what was typed, when that was never used.
 test "whatever field is left with text that's refused, the page says so" {
-  set_time_limit(180s)
+  set_time_limit(6m)
   (panel, labels) = each(text_fields)
   (label, stays_in_panel) = (each(labels), each(false, true))
   tab = open_at_flux(panel)

@@ -2,13 +2,24 @@
 import extra/code_view
 import ../rules/cable { Material }
 import ../rules/cable_edits { has_new_table }
+import ../rules/conductivity { Table }
 import ../rules/entries
 import ../rules/table_text
 import ../workbench
 import ./conductivity_chart { ConductivityChart }
-import ./field { Field, Shelf, attempt }
+import ./field { Field, Shelf, attempt, repeat_refusal }
+
+data RefusedTable { text: Text, problem: Text }
 
 var chosen: Size = 0
+
+// These outlast the editor. Each is kept under its material's name and table, since a removal or an
+// Undo changes the positions.
+var refused = Map<(Text, Text), RefusedTable>()
+
+fn name_and_table(material: Material) -> (Text, Text) {
+  (material.name, table_text.write(material.table))
+}
 
 fn duplicate(at: Size) {
   workbench.change(fridge => cable_edits.duplicate_material(edit fridge, at))
@@ -49,15 +60,34 @@ pub view MaterialsForm() {
           "The example's tables are only typical. Use your supplier's before you order anything."
         </p>
       </div>
-      <TableEditor key={(at, table_text.write(material.table))} at={at} material={material}/>
+      <TableEditor
+        key={(at, workbench.fridge.materials.size, table_text.write(material.table))}
+        at={at}
+        material={material}
+      />
     </div>
   </div>
 }
 
 // Unlike a Field, this keeps text that it can't use, since a whole table is too much to type again.
 view TableEditor(at: Size, material: Material) {
-  var draft = table_text.write(material.table)
-  var problem: Text? = none
+  var draft = @refused.get(name_and_table(material))?.text else table_text.write(material.table)
+  var problem: Text? = @refused.get(name_and_table(material))?.problem
+
+  task follow_rename {
+    restart on material.name
+
+    set_problem(@problem)
+  }
+
+  fn set_problem(message: Text?) {
+    @problem = message
+    if message is some(found) {
+      @refused[name_and_table(material)] = RefusedTable { text: @draft, problem: found }
+    } else {
+      _ = @refused.swap_remove(name_and_table(material))
+    }
+  }
 
   fn submit() {
     // A refused table changes nothing, and one that's taken changes only its own material's.
@@ -65,25 +95,39 @@ view TableEditor(at: Size, material: Material) {
       last table_text.read returned points and has_new_table(was, now, at, points)
     }
 
-    @problem = none
     points = table_text.read(@draft) catch refusal {
-      @problem = "{refusal.reason} The figures still use the last table."
+      set_problem("{refusal.reason} The figures still use the last table.")
       return
     }
 
-    @draft = table_text.write(points)
+    show(points)
     workbench.change(fridge => fridge.materials[at].table = points)
+  }
+
+  fn show(points: Table) {
+    @draft = table_text.write(points)
+    set_problem(none)
+  }
+
+  fn leave() {
+    submit()
+    if @problem is some(message) {
+      repeat_refusal("The table of {material.name} wasn't used. {message}")
+    }
   }
 
   <div class="form editor">
     <code_view.CodeField
       aria-label="Table of {material.name}"
       value={edit @draft}
-      on.change={submit()}
+      on.change={leave()}
     />
     <button class="small" disabled={@draft == table_text.write(material.table)} on.click={submit()}>
       "Use this table"
     </button>
-    if @problem is some(message) { <p class="problem" role="alert">{message}</p> }
+    if @problem is some(message) {
+      <p class="problem" role="alert">{message}</p>
+      <button class="small" on.click={show(material.table)}>"Go back to the last table"</button>
+    }
   </div>
 }

@@ -106,3 +106,21 @@ test "a refused table is still there to be mended after a look at another panel"
   expect tab.texts(css(".problem"))
     == ["Line 3 should have two numbers, as in 4 0.27. The figures still use the last table."]
 }
+
+test "a refused table is forgotten once it's mended or given up" {
+  tab = open_panel(small_fridge(), "Materials")
+  use_table(tab, "Alloy", "1 1\n100")
+  if each(true, false) {
+    use_table(tab, "Alloy", "1 1\n100 50")
+    tab.click("Undo")
+  } else {
+    tab.click("Go back to the last table")
+  }
+
+  for panel in ["Materials", "Plates", "Materials"] {
+    tab.click(panel)
+    expect tab.count(css(".problem")) == 0
+  }
+
+  expect tab.value("Table of Alloy") == "1         1\n100       100" and tab.is_disabled("Undo")
+}
