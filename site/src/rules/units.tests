@@ -41,3 +41,7 @@ test "a percentage doesn't hide being nearly full, or just over" {
   expect [0, 4, 417, 996, 1000, 1004, 25_000].map(part => percent(part, 1000))
     == ["0%", "<1%", "42%", ">99%", "100%", ">100%", "2,500%"]
 }
+
+test "a decimal comma is read before a short exponent, and after a minus zero" {
+  expect read_number("2,5e3") == 2500.0 and Unit.dbm.read("-0,125", 0.0) == -0.125
+}
