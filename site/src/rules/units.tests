@@ -45,3 +45,12 @@ test "a percentage doesn't hide being nearly full, or just over" {
 test "a decimal comma is read before a short exponent, and after a minus zero" {
   expect read_number("2,5e3") == 2500.0 and Unit.dbm.read("-0,125", 0.0) == -0.125
 }
+
+test "a decimal comma reads as a point does, unless it could be marking thousands" {
+  (sign, whole) = (each("", "-", "−", "+"), each("0", "1", "25", "300"))
+  (fraction, exponent) = (each("5", "25", "125", "0625"), each("", "e3", "E3", "e-3", "E+03"))
+  could_be_thousands = whole != "0" and fraction == "125" and exponent == ""
+  with_point = read_number("{sign}{whole}.{fraction}{exponent}") else panic("that's a number")
+  expect read_number("{sign}{whole},{fraction}{exponent}")
+    == (if could_be_thousands { none } else { some(with_point) })
+}
