@@ -50,11 +50,15 @@ pub fn Unit.read(self, typed: Str, previous: F64) -> F64? {
 // so it's refused.
 pub fn read_number(typed: Str) -> F64? {
   text = simplify(typed)
-  if text.cut(',') is (whole, some(fraction)) and fraction.size == 3 and whole != "0" {
-    return none
-  }
-
+  if could_mark_thousands(text) { return none }
   text.replace(",", ".").to_float()
+}
+
+fn could_mark_thousands(text: Str) -> Bool {
+  text.cut(',') is (whole, some(rest))
+    and whole.to_int() != 0
+    and rest.size == 3
+    and rest.parse_digits(10) is not none
 }
 
 // Writes a heat to three figures.
