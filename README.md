@@ -10,6 +10,23 @@ in Chromium.
     stet test           # runs the tests, some of them in Chromium
     stet release        # writes the site to site/dist
 
+## Questions for the owner
+
+1. **Should more headings be refused?** `Wire temperature (mK), k (W/mK)` passes, because of the W
+   in Wire, and so do `millikelvin`, `°C`, `W/mm K` and columns in the other order. Their numbers
+   are taken as K and W/m·K, so the answer can be too high.
+2. **Which cable should a line keep when a plate is removed?** It keeps the lower one, so removing
+   the example's 4 K plate runs Readout's NbTi up to 45 K. It could keep the upper one, or whichever
+   conducts more.
+3. **Should heat be rounded up?** If a line brings 1.38 fW to a plate that can take 1 pW, the page
+   says that 1,000 fit, where 724 do. Rounding up would never promise too many, but could turn away
+   a line that fills a plate exactly.
+4. **Should choosing the earlier Last plate or Build again bring back what was there?** Today only
+   Undo does. A line that's cut short and made long again goes on in its upper cable, with its
+   attenuators still moved up, and a coax that's stripped and rebuilt gets a new shield diameter.
+5. **Should Open refuse a file with a key that it doesn't know?** A file that was edited by hand to
+   say `Signal` for `signal` opens as a line with no signal, and so with too many extra lines.
+
 ## Using it
 
 - **Choose a kind of line** at the top. The large number is how many more of that kind fit.
@@ -23,9 +40,9 @@ in Chromium.
   as in `20 mK` or `19 uW`, and a conductivity table can be pasted from a spreadsheet.
 - **Each row of a table has two numbers,** parted by a tab, a semicolon, spaces or a comma. A row
   with a tab or a semicolon is parted only there. A comma with no space after it parts numbers only
-  if commas do in every row, and is otherwise a decimal comma. `1,250` could be either of two
-  numbers, so it's refused. A line counts as a row, and never as a heading, if it has a number or
-  two words that start with digits.
+  if commas do in every row, and is otherwise a decimal comma. A cell of `1,250` could be either of
+  two numbers, so it's refused. A line that has a number in it, or two words that start with digits,
+  is never skipped as a heading.
 - **Give a table in K and W/m·K,** since nothing is converted. Heading lines above its rows are
   skipped, but the table is refused if one has `cm`, `mW`, `µW` (with either mu) or `uW`, in those
   capitals, or has `mK` with no `W` earlier on that line, so `W/mK` passes. Other units aren't
@@ -40,9 +57,9 @@ in Chromium.
   on down has, for that whole length, the cable that it had below the removed plate. That plate's
   attenuators go to the plate above, or to the one below if there's none, and no others move.
 
-Your work is kept in the browser, and Download and Open move it as a file. Any change can be undone
-until the page is reloaded, or another tab makes one. The example's figures and tables are typical
-ones, and aren't taken from any maker's data sheet.
+Your work is kept in the browser, and Download and Open move it as a file. The last 1,000 changes can
+be undone until the page is reloaded, or another tab makes one. The example's figures and tables are
+typical ones, and aren't taken from any maker's data sheet.
 
 ## The rules, and how they're checked
 
@@ -59,9 +76,10 @@ Every proof here is about calls that return, so none rules out a panic. No proof
 - Proved: the answer that's worked out for each way in Compare is the one that the refrigerator has
   once that way is used.
 - The proofs stop at what one cable conducts, at what part of a signal each attenuator takes, and at
-  turning watts into femtowatts. Those are only tested, by hand and against a plain model on varied
-  refrigerators. It is proved that a signal's heat and its leftover add up to the power that went
-  in. That the page asks about the right refrigerator and kind of line is only tested.
+  turning dBm and watts into whole femtowatts. Those are only tested, by hand and against a plain
+  model on varied refrigerators. It is proved that a signal's heat and its leftover add up to the
+  power that went in. That the page asks about the right refrigerator and kind of line is only
+  tested.
 
 **Moving attenuators keeps their total decibels exactly the same.** Sizes are exact tenths of a
 decibel.
@@ -85,8 +103,8 @@ decibel.
   what's above. That's the span over which the table is integrated. Any heat that's counted as
   extended is on a plate that's warned of. The compiler checks that nothing but the loads and a
   material's chart extends a table.
-- Only tested: drawing the warnings. They show under the answer, where they can't be dismissed, and
-  beside each plate that they affect.
+- Only tested: that a table has just the rows that were pasted, and drawing the warnings. They show
+  under the answer, where they can't be dismissed, and beside each plate that they affect.
 
 **Adding a plate changes no length from the top flange to a plate that was there, and removing it
 again leaves the refrigerator exactly as it was.** It's proved that a new plate cuts one length into
@@ -96,10 +114,11 @@ new plate can be removed, and that this gives back the same refrigerator. That f
 only tested, and so is that a plate is added whenever there's room for it.
 
 **An edit changes only what it's about.** It's proved that a refused table or entry saves nothing,
-and that a table that's taken changes only its own material. Which tables and entries are refused is
-only tested. It's proved that removing a cable or a material is refused just if something uses it,
-and leaves every line with the same cables, or every layer with the same material. It's also proved
-that a copy of a cable, a material or a kind of line is of the one that was asked for.
+and that a table that's taken changes only its own material. It's proved that removing a cable or a
+material is refused just if something uses it, and leaves every line with the same cables, or every
+layer with the same material. It's also proved that a copy of a cable, a material or a kind of line
+is of the one that was asked for. Only tested: which tables and entries are refused, that the page
+says so, and that a removal takes away the thing that it names.
 
 That plates get colder downward, and that no line needs a missing plate, cable or material, is
 checked at run time, at every change and whenever a file is opened. The noise, the reading of units
@@ -120,9 +139,9 @@ loads can be worked out by hand.
   photons that reach the line's end. A way moves the attenuators that a line has, and never splits
   one. It applies to all the lines of that kind, whether fitted or extra.
 - If there are more than 1,500 ways, the smallest attenuators stay put, and the page says so.
-- One line's heat is rounded to the femtowatt, so an answer in the millions may be off in its last
-  digits. A line that fills a plate exactly still fits. There's no safety margin, and a plate's
-  temperature doesn't change with its load.
+- One line's heat is rounded to the nearest femtowatt, which only matters if the plate that runs out
+  gets less than a picowatt or so from it. A line that fills a plate exactly still fits. There's no
+  safety margin, and a plate's temperature doesn't change with its load.
 - There can be 10 plates, 12 kinds of line, and 12 attenuators on a line.
 
 ## The code
