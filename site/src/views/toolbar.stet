@@ -1,12 +1,12 @@
 // The buttons that act on the whole refrigerator.
 import browser
 import icons { Icon }
-import json
 import uploads
 import widgets/shortcuts { Command }
 import widgets/toasts
 import ../rules/example
 import ../rules/fridge { Fridge }
+import ../rules/fridge_file
 import ../workbench
 
 pub type Step = undo | redo
@@ -24,16 +24,16 @@ pub fn take_step(step: Step) {
 }
 
 fn save_file() {
-  Files.download(File([json.pretty(json.encode(workbench.fridge))], "refrigerator.json"))
+  Files.download(File([fridge_file.write(workbench.fridge)], "refrigerator.json"))
 }
 
 action open_file(file: File) {
   queue if running
 
   text = await Files.read_text(file) else ""
-  opened = json.decode<Fridge>(text) catch error {
+  opened = fridge_file.read(text) catch refusal {
     toasts.show(
-      "That isn't a refrigerator that this page can read: {error}",
+      "That isn't a refrigerator that this page can read: {refusal.reason}",
       kind: :error,
       duration: 12s,
     )

@@ -1,3 +1,4 @@
+import json
 import test_tabs { BrowserTab, css, open_blank_tab, open_tab }
 import ../pages { choose, open_with, spares, verdict }
 import ../rules/example
