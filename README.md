@@ -24,8 +24,6 @@ in Chromium.
 4. **Should choosing the earlier Last plate or Build again bring back what was there?** Today only
    Undo does. A line that's cut short and made long again goes on in its upper cable, with its
    attenuators still moved up, and a coax that's stripped and rebuilt gets a new shield diameter.
-5. **Should Open refuse a file with a key that it doesn't know?** A file that was edited by hand to
-   say `Signal` for `signal` opens as a line with no signal, and so with too many extra lines.
 
 ## Using it
 
@@ -60,6 +58,10 @@ in Chromium.
 Your work is kept in the browser, and Download and Open move it as a file. The last 1,000 changes can
 be undone until the page is reloaded, or another tab makes one. The example's figures and tables are
 typical ones, and aren't taken from any maker's data sheet.
+
+Open refuses a file that has a key that it doesn't know, at any depth, or the same key twice, and
+the reason names the key. A refused file changes nothing. A line whose `signal` is absent or null
+has no signal. In what the browser has kept, a key that isn't known is skipped.
 
 ## The rules, and how they're checked
 
