@@ -124,3 +124,52 @@ test "a refused table is forgotten once it's mended or given up" {
 
   expect tab.value("Table of Alloy") == "1         1\n100       100" and tab.is_disabled("Undo")
 }
+
+const steel_rows = "0.01 0.001\n4 0.27\n300 15.3"
+
+// Each toast's text, without that of the button that dismisses it.
+fn notices(tab: BrowserTab) -> List<Text> {
+  tab.texts(css(".toast")).map(text => text.replace(" ×", ""))
+}
+
+fn heading_notice(material: Str, skipped: Str) -> Text {
+  "The table of {material} was used, skipping {skipped}. Its numbers were taken as K and then W/m·K, whatever the heading says."
+}
+
+test "a heading that's skipped is quoted in a notice, with the units that were taken" {
+  tab = open_panel(example.refrigerator(), "Materials")
+  use_table(tab, "Stainless steel", "T (K), k (W/mm K)\n0.01 0.000001\n4 0.00027\n300 0.0153")
+  expect spares(tab) == "+48 +59 +962 +932"
+  expect notices(tab) == [heading_notice("Stainless steel", "1 line: “T (K), k (W/mm K)”")]
+}
+
+test "the notice of a heading shows after a click on another panel" {
+  tab = open_panel(example.refrigerator(), "Materials")
+  heading = "Supplier's steel\nWire temperature (mK), k (W/mK)"
+  tab.type("Table of Stainless steel", "{heading}\n20 0.0015\n100 0.008\n900 0.055")
+  tab.click("Compare")
+  expect tab.is_visible("Stainless steel, from 20 K down to 20 mK.")
+  skipped = "2 lines: “Supplier's steel”, “Wire temperature (mK), k (W/mK)”"
+  expect notices(tab) == [heading_notice("Stainless steel", skipped)]
+}
+
+test "a table with no heading gets no notice" {
+  tab = open_panel(example.refrigerator(), "Materials")
+  use_table(tab, "Stainless steel", each("", "\n", " \t\n\u{a0}\n") + steel_rows)
+  expect spares(tab) == "+41 +59 +942 +913" and notices(tab) == []
+}
+
+test "a table that's refused gets only its refusal" {
+  (text, reason) = each(
+    (
+      "T (K), k (W/cm K)\n{steel_rows}",
+      "Line 1 names other units. The columns must be in K and W/m·K.",
+    ),
+    ("T (K), k (W/m K)\n{steel_rows}\n4 1", "There are two rows for 4 K."),
+  )
+  tab = open_panel(example.refrigerator(), "Materials")
+  use_table(tab, "Stainless steel", text)
+  expect spares(tab) == "+42 +59 +925 +896"
+  expect notices(tab)
+    == ["The table of Stainless steel wasn't used. {reason} The figures still use the last table."]
+}
