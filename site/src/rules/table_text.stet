@@ -5,13 +5,26 @@ import ./conductivity { Conductivity, Kelvin, Point, Table }
 import ./refusal { refuse }
 import ./units
 
+// `skipped` has the lines that gave no point, apart from blank ones.
+pub data Reading { table: Table, skipped: List<Text> }
+
 pub fn write(material: Table) -> Text {
   material.points.map(point => "{"{point.kelvin}".pad_end(9)} {point.conductivity}").join("\n")
 }
 
 // The rows may be in any order, and may have lines of headings above them. Nothing is converted.
-pub fn read(text: Str) -> Table {
-  var points = List<Point>()
+pub fn read(text: Str) -> Reading {
+  // The harm is a line that goes missing. Each one that isn't blank gives a point or is reported.
+  claim if succeeds {
+    result.table.points.size + result.skipped.size
+      >= text.lines().count(line => not line.is_blank())
+  }
+
+  claim if succeeds {
+    every quoted in result.skipped { not quoted.is_blank() and text.lines().has(quoted) }
+  }
+
+  var points = List<Point>(), skipped = List<Text>()
   at_commas = is_comma_separated(text)
   for at, line in text.lines() {
     row = if at_commas and not line.has('\t') { parts(line, ',') } else { cells(line) }
@@ -20,6 +33,7 @@ pub fn read(text: Str) -> Table {
       refuse("Line {at + 1} names other units. The columns must be in K and W/m·K.")
     }
 
+    if is_heading and not line.is_blank() { skipped.push(line) }
     if row.is_empty() or is_heading { continue }
     points.push(read_point(row, at + 1))
   }
@@ -32,7 +46,7 @@ pub fn read(text: Str) -> Table {
     }
   }
 
-  Table { points }
+  Reading { table: Table { points }, skipped }
 }
 
 // The micro sign and the Greek mu look alike, and both are used.

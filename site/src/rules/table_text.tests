@@ -2,7 +2,7 @@ import ./helpers { table_of }
 import ./refusal { Refusal }
 
 test "a table reads back as it was written" (material: Table) {
-  expect read(write(material)) == material
+  expect read(write(material)) == Reading { table: material, skipped: [] }
 }
 
 test "a table is read as spreadsheets and papers have it" {
@@ -12,7 +12,7 @@ test "a table is read as spreadsheets and papers have it" {
     "4;0,3\n0,5;0,02",
     "  0,5   0,020\n4 0.3  ",
   ] {
-    expect read(text) == table_of([(0.5, 0.02), (4.0, 0.3)])
+    expect read(text).table == table_of([(0.5, 0.02), (4.0, 0.3)])
   }
 }
 
@@ -63,7 +63,7 @@ test "a table is taken as it's written if it's headed K and W/m·K, and is other
   below = each("", "As measured{end}")
   text = "{above}T ({temperature}){gap}k ({conductivity}){end}{below}20{gap}0.5{end}100{gap}8"
   if is_kelvin and is_usual {
-    expect read(text) == table_of([(20.0, 0.5), (100.0, 8.0)])
+    expect read(text).table == table_of([(20.0, 0.5), (100.0, 8.0)])
   } else {
     reason = "Line {line} names other units. The columns must be in K and W/m·K."
     expect read(text) fails Refusal { reason }
@@ -85,7 +85,7 @@ test "a table is taken as it's written, whatever parts each row's cells" {
     "{numbers[at].0}{if at == odd_row { other } else { usual }}{numbers[at].0}"
   })
 
-  expect read(rows.join("\n")) == table_of(numbers.map(((_, value)) => (value, value)))
+  expect read(rows.join("\n")).table == table_of(numbers.map(((_, value)) => (value, value)))
 }
 
 // The harm is a point that nobody measured, made from the two halves of one number.
@@ -130,5 +130,36 @@ test "a heading may have digits in it" {
     "Сталь Х18Н10Т, лист Б2",
     "-----\t-----",
   )
-  expect read("{heading}\n1\t0.06\n300\t15.3") == table_of([(1.0, 0.06), (300.0, 15.3)])
+  expect read("{heading}\n1\t0.06\n300\t15.3").table == table_of([(1.0, 0.06), (300.0, 15.3)])
 }
+
+// Lines that give no point, by whether they're blank and whether they may stand below a row.
+table Filler | text: Str            | is_blank: Bool | is_heading: Bool {
+  empty      | ""                   | true           | false
+  spaces     | "  "                 | true           | false
+  tab        | "\t"                 | true           | false
+  no_break   | "\u{a0}"             | true           | true
+  title      | " Supplier's 316L"   | false          | true
+  units      | "T (°C)\tk (W/mm K)" | false          | true
+  dashes     | "-----"              | false          | true
+  semicolons | ";;"                 | false          | false
+  comma      | ", "                 | false          | false
+}
+
+// The harm is a line that's left out without a word, which may have been the only clue to a unit.
+test "every line is read as a point or reported as skipped, unless it's blank" (
+  above: List<Filler>,
+  between: List<Filler>,
+  below: List<Filler>,
+) {
+  (gap, end) = each(("\t", "\r\n"), (";", "\n"), (",", "\n"), (" ", "\n"))
+  (middle, last) =
+    (between.filter(line => not line.is_heading), below.filter(line => not line.is_heading))
+  lines = texts(above) + ["4{gap}0.3"] + texts(middle) + ["0.5{gap}0.02"] + texts(last)
+  expect read(lines.join(end)) == Reading {
+    table: table_of([(0.5, 0.02), (4.0, 0.3)]),
+    skipped: texts((above + middle + last).filter(line => not line.is_blank)),
+  }
+}
+
+fn texts(lines: [Filler]) -> List<Text> { lines.map(line => Text(line.text)) }

@@ -38,15 +38,16 @@ pub view Field(
       spellcheck="false"
       value={text}
       on.change={submit(value)}
-      on.blur={if @problem is some(message) { repeat_refusal("{label} of {of}: {message}") }}
+      on.blur={if @problem is some(message) { notify("{label} of {of}: {message}") }}
       ...
     />
   </label>
   if @problem is some(message) { <p class="problem" role="alert">{message}</p> }
 }
 
-// The click that leaves a field may also take it off the page, along with its message.
-pub fn repeat_refusal(message: Str) { toasts.show(message, kind: :warning, duration: 12s) }
+// Says what became of an entry. The click that leaves a field may also take it off the page, along
+// with any message under it.
+pub fn notify(message: Str) { toasts.show(message, kind: :warning, duration: 12s) }
 
 // A proof can't see into a view's `enter`, so the page's claims name this call as an exception.
 fn put_typed(edit fridge: Fridge, typed: Str, enter: fn(edit Fridge, Str) fails Refusal) {

@@ -7,7 +7,7 @@ import ../rules/entries
 import ../rules/table_text
 import ../workbench
 import ./conductivity_chart { ConductivityChart }
-import ./field { Field, Shelf, attempt, repeat_refusal }
+import ./field { Field, Shelf, attempt, notify }
 
 data RefusedTable { text: Text, problem: Text }
 
@@ -92,16 +92,22 @@ view TableEditor(at: Size, material: Material) {
   fn submit() {
     // A refused table changes nothing, and one that's taken changes only its own material's.
     claim before workbench.commit(was, now) {
-      last table_text.read returned points and has_new_table(was, now, at, points)
+      last table_text.read returned reading and has_new_table(was, now, at, reading.table)
     }
 
-    points = table_text.read(@draft) catch refusal {
+    // There's a notice if any line was skipped, and not otherwise.
+    claim after table_text.read(_) returned reading { reading.skipped.is_empty() or notify called }
+    claim before notify(_) {
+      last table_text.read returned reading and not reading.skipped.is_empty()
+    }
+
+    reading = table_text.read(@draft) catch refusal {
       set_problem("{refusal.reason} The figures still use the last table.")
       return
     }
 
-    show(points)
-    workbench.change(fridge => fridge.materials[at].table = points)
+    show(reading.table)
+    workbench.change(fridge => fridge.materials[at].table = reading.table)
   }
 
   fn show(points: Table) {
@@ -112,7 +118,7 @@ view TableEditor(at: Size, material: Material) {
   fn leave() {
     submit()
     if @problem is some(message) {
-      repeat_refusal("The table of {material.name} wasn't used. {message}")
+      notify("The table of {material.name} wasn't used. {message}")
     }
   }
 

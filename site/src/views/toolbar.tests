@@ -1,7 +1,6 @@
 import json
 import test_tabs { BrowserTab, css, open_blank_tab, open_tab }
 import ../pages { choose, open_with, spares, verdict }
-import ../rules/example
 import ../rules/helpers { small_fridge }
 
 with test_tabs
