@@ -12,16 +12,13 @@ in Chromium.
 
 ## Questions for the owner
 
-1. **Should more headings be refused?** `Wire temperature (mK), k (W/mK)` passes, because of the W
-   in Wire, and so do `millikelvin`, `°C`, `W/mm K` and columns in the other order. Their numbers
-   are taken as K and W/m·K, so the answer can be too high.
-2. **Which cable should a line keep when a plate is removed?** It keeps the lower one, so removing
+1. **Which cable should a line keep when a plate is removed?** It keeps the lower one, so removing
    the example's 4 K plate runs Readout's NbTi up to 45 K. It could keep the upper one, or whichever
    conducts more.
-3. **Should heat be rounded up?** If a line brings 1.38 fW to a plate that can take 1 pW, the page
+2. **Should heat be rounded up?** If a line brings 1.38 fW to a plate that can take 1 pW, the page
    says that 1,000 fit, where 724 do. Rounding up would never promise too many, but could turn away
    a line that fills a plate exactly.
-4. **Should choosing the earlier Last plate or Build again bring back what was there?** Today only
+3. **Should choosing the earlier Last plate or Build again bring back what was there?** Today only
    Undo does. A line that's cut short and made long again goes on in its upper cable, with its
    attenuators still moved up, and a coax that's stripped and rebuilt gets a new shield diameter.
 
@@ -43,8 +40,12 @@ in Chromium.
   is never skipped as a heading.
 - **Give a table in K and W/m·K,** since nothing is converted. Heading lines above its rows are
   skipped, but the table is refused if one has `cm`, `mW`, `µW` (with either mu) or `uW`, in those
-  capitals, or has `mK` with no `W` earlier on that line, so `W/mK` passes. Other units aren't
-  noticed, and the numbers are always taken as K and W/m·K.
+  capitals, or has `mK` with no `W` earlier on that line, so `W/mK` passes. No list of units
+  could be complete, and `W/mm K`, `°C` and `Wire temperature (mK)` all pass. So whenever a table is
+  taken and a heading was skipped, a notice names the material, quotes the skipped lines, and says
+  that the numbers were taken as K and then W/m·K, whatever the heading says. It lasts 12 seconds,
+  as a refusal's does, and a very long heading loses its middle. Blank lines get no notice. A line
+  with only separators, such as `;;`, isn't blank, so it's quoted wherever it's skipped.
 - **What's refused changes no figure.** The reason shows under the field, and again in a notice when
   you leave the field. A refused table's text stays with its material until you mend it, go back to
   the last table or reload the page.

@@ -11,8 +11,8 @@ main {
   padding: 1rem clamp(0.75rem, 2.5vw, 2rem) 3rem;
 }
 
-/* A name may be one long word. */
-h2, h3, p, label, .kinds strong { overflow-wrap: anywhere; }
+/* A name, or what a notice quotes, may be one long word. */
+h2, h3, p, label, .kinds strong, .toast { overflow-wrap: anywhere; }
 
 .masthead { display: flex; flex-wrap: wrap; align-items: center; justify-content: space-between; gap: 0.5rem 1rem; }
 .masthead hgroup { display: flex; flex-wrap: wrap; align-items: baseline; gap: 0 1rem; }

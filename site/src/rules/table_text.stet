@@ -33,9 +33,11 @@ pub fn read(text: Str) -> Reading {
       refuse("Line {at + 1} names other units. The columns must be in K and W/m·K.")
     }
 
-    if is_heading and not line.is_blank() { skipped.push(line) }
-    if row.is_empty() or is_heading { continue }
-    points.push(read_point(row, at + 1))
+    if not row.is_empty() and not is_heading {
+      points.push(read_point(row, at + 1))
+    } else if not line.is_blank() {
+      skipped.push(line)
+    }
   }
 
   if points.size < 2 { refuse("A table needs at least two rows.") }

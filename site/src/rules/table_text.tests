@@ -133,7 +133,7 @@ test "a heading may have digits in it" {
   expect read("{heading}\n1\t0.06\n300\t15.3").table == table_of([(1.0, 0.06), (300.0, 15.3)])
 }
 
-// Lines that give no point, by whether they're blank and whether they may stand below a row.
+// Lines that give no point. Those that aren't headings may stand below a row too.
 table Filler | text: Str            | is_blank: Bool | is_heading: Bool {
   empty      | ""                   | true           | false
   spaces     | "  "                 | true           | false
@@ -146,20 +146,28 @@ table Filler | text: Str            | is_blank: Bool | is_heading: Bool {
   comma      | ", "                 | false          | false
 }
 
+fn texts(lines: [Filler]) -> List<Text> { lines.map(line => Text(line.text)) }
+
 // The harm is a line that's left out without a word, which may have been the only clue to a unit.
-test "every line is read as a point or reported as skipped, unless it's blank" (
+test "every line is read as a point or reported, unless it's blank" (
   above: List<Filler>,
   between: List<Filler>,
   below: List<Filler>,
 ) {
   (gap, end) = each(("\t", "\r\n"), (";", "\n"), (",", "\n"), (" ", "\n"))
-  (middle, last) =
-    (between.filter(line => not line.is_heading), below.filter(line => not line.is_heading))
+  middle = between.filter(line => not line.is_heading)
+  last = below.filter(line => not line.is_heading)
   lines = texts(above) + ["4{gap}0.3"] + texts(middle) + ["0.5{gap}0.02"] + texts(last)
-  expect read(lines.join(end)) == Reading {
-    table: table_of([(0.5, 0.02), (4.0, 0.3)]),
-    skipped: texts((above + middle + last).filter(line => not line.is_blank)),
+
+  // Where commas part the cells, semicolons are a cell that isn't a number.
+  if gap == "," and lines[above.size..].find(";;") is some(at) {
+    expect read(lines.join(end)) fails Refusal {
+      reason: "Line {above.size + at + 1} should have two numbers, as in 4 0.27.",
+    }
+  } else {
+    expect read(lines.join(end)) == Reading {
+      table: table_of([(0.5, 0.02), (4.0, 0.3)]),
+      skipped: texts((above + middle + last).filter(line => not line.is_blank)),
+    }
   }
 }
-
-fn texts(lines: [Filler]) -> List<Text> { lines.map(line => Text(line.text)) }

@@ -8,6 +8,7 @@ import ../rules/table_text
 import ../workbench
 import ./conductivity_chart { ConductivityChart }
 import ./field { Field, Shelf, attempt, notify }
+import ./words
 
 data RefusedTable { text: Text, problem: Text }
 
@@ -108,6 +109,11 @@ view TableEditor(at: Size, material: Material) {
 
     show(reading.table)
     workbench.change(fridge => fridge.materials[at].table = reading.table)
+    if not reading.skipped.is_empty() {
+      notify(
+        "The table of {material.name} was used, skipping {words.quoted(reading.skipped)}. Its numbers were taken as K and then W/m·K, whatever the heading says."
+      )
+    }
   }
 
   fn show(points: Table) {

@@ -1,4 +1,4 @@
-import test_tabs { BrowserTab, css }
+import test_tabs { BrowserTab, css, wait }
 import ../pages { enter, open_panel, spares }
 import ../rules/example
 import ../rules/helpers { small_fridge }
@@ -151,6 +151,35 @@ test "the notice of a heading shows after a click on another panel" {
   expect tab.is_visible("Stainless steel, from 20 K down to 20 mK.")
   skipped = "2 lines: “Supplier's steel”, “Wire temperature (mK), k (W/mK)”"
   expect notices(tab) == [heading_notice("Stainless steel", skipped)]
+}
+
+test "the notice names the table's own material, and lasts as long as a refusal's" {
+  tab = open_panel(example.refrigerator(), "Materials")
+  tab.type("The material to edit", "PTFE")
+
+  // The rows are the ones that it has, so there's no change for the notice to hang on.
+  tab.type("Table of PTFE", "T k\n{tab.value("Table of PTFE")}\n;")
+  tab.type("The material to edit", "Cupronickel")
+  tab.type("Table of Cupronickel", "1 1")
+  tab.click("Plates")
+  wait(10s)
+  expect notices(tab).size == 2 and tab.is_disabled("Undo")
+  expect notices(tab).has(heading_notice("PTFE", "2 lines: “T k”, “;”"))
+  wait(3s)
+  expect notices(tab) == []
+}
+
+test "the notice of a very long heading fits a phone" {
+  tab = open_panel(example.refrigerator(), "Materials")
+  tab.resize(360, 740)
+  heading = each("x".repeat(5000), "Measured\n".repeat(200))
+  tab.type("Table of Stainless steel", "")
+  tab.paste("Table of Stainless steel", "{heading}\n{steel_rows}")
+  tab.click("Use this table")
+  expect spares(tab) == "+41 +59 +942 +913"
+  box = tab.bounding_box(css(".toast"))
+  expect box.x >= 0.0 and box.y >= 0.0 and box.x + box.width <= 360.0
+  expect not tab.overflows_horizontally(css(".toast"))
 }
 
 test "a table with no heading gets no notice" {

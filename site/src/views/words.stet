@@ -1,4 +1,5 @@
 // Phrases that several views share.
+import unicode
 import ../rules/attenuators { Decibels }
 import ../rules/fridge { Fridge }
 import ../rules/headroom { Headroom }
@@ -10,6 +11,21 @@ import ../rules/ways { Way }
 pub fn listed(names: [Text]) -> Text {
   if names.size < 2 { return names.join("") }
   "{names[..names.size - 1].join(", ")} and {names[names.size - 1]}"
+}
+
+// This much of a quotation leaves a notice small enough for a phone.
+const max_quoted = 600
+
+// Counts and quotes lines, as in "2 lines: “Steel”, “T k”". If they're very long, it's the middle
+// that's cut, since a heading's units are likeliest to be at its end.
+pub fn quoted(lines: [Text]) -> Text {
+  var quotes = lines.map(line => "“{unicode.words(line).join(" ")}”").join(", ")
+  if unicode.display_width(quotes) > max_quoted {
+    half = max_quoted / 2
+    quotes = "{unicode.truncate(quotes, half)} {unicode.truncate_start(quotes, half)}"
+  }
+
+  "{lines.size.with_noun("line")}: {quotes}"
 }
 
 pub fn plate_names(fridge: Fridge, plates: [Size]) -> Text {
@@ -43,3 +59,9 @@ pub fn way_summary(way: Way) -> Text {
 }
 
 expect listed(["a"]) == "a" and listed(["a", "b", "c"]) == "a, b and c"
+
+test "a quotation is cut only if it's very long, and keeps both its ends" {
+  expect quoted(["é".repeat(598)]) == "1 line: “{"é".repeat(598)}”"
+  expect quoted(["é".repeat(1000), " T\tk "])
+    == "2 lines: “{"é".repeat(298)}… …{"é".repeat(291)}”, “T k”"
+}
