@@ -87,7 +87,7 @@ fn varied_line(edit rng: Rng, name: Str, plates: Size) -> Line {
       decibels: Decibels.units(1 + rng.below(300)),
       plate: rng.below(reach),
     }),
-    signal: if rng.below(4) == 0 { none } else { F64(-rng.below(50)) },
+    signal: if rng.below(4) == 0 { none } else { -50.0 * rng.float() },
     frequency: scatter(edit rng, 0.1, 20.0),
   }
 }

@@ -1,7 +1,8 @@
 import json
 import test_tabs { css }
-import ../pages { choose, enter, mounted, open_panel, verdict }
+import ../pages { choose, enter, mounted, open_panel, spares, verdict }
 import ../rules/attenuators { Attenuator }
+import ../rules/example
 import ../rules/fridge { Fridge }
 import ../rules/helpers { small_fridge }
 import ../rules/line { Line }
@@ -27,6 +28,14 @@ test "the signal sets the heat, and its frequency sets the noise" {
   enter(tab, "Frequency of Drive", "600 MHz")
   tab.click("Compare")
   expect tab.has_text(css("tr:has(.now)"), "20.5")
+}
+
+test "a fraction of a dBm counts" {
+  tab = open_panel(example.refrigerator(), "Lines")
+  enter(tab, "Signal of Drive", "−4.6 dBm")
+  expect spares(tab) == "+37 +58 +923 +895" and tab.value("Signal of Drive") == "-4.6 dBm"
+  enter(tab, "Signal of Drive", "-5.4")
+  expect spares(tab) == "+48 +59 +926 +898"
 }
 
 test "a line's fields refuse what can't be" {
