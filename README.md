@@ -119,9 +119,12 @@ only tested, and so is that a plate is added whenever there's room for it.
 **An edit changes only what it's about.** It's proved that a refused table or entry saves nothing,
 and that a table that's taken changes only its own material. It's proved that removing a cable or a
 material is refused just if something uses it, and leaves every line with the same cables, or every
-layer with the same material. It's also proved that a copy of a cable, a material or a kind of line
-is of the one that was asked for. Only tested: which tables and entries are refused, that the page
-says so, and that a removal takes away the thing that it names.
+layer with the same material. Removing an attenuator, a kind of line, a plate, a cable or a material
+is proved to take away the one that was asked for, and to leave the others in order and as they
+were, apart from the cable length of the plate below a removed one. It's also proved that a copy of
+a cable, a material or a kind of line is of the one that was asked for. Only tested: which tables
+and entries are refused, that the page says so, that a field takes just the number that was typed,
+and that each Remove button asks for the thing that it names.
 
 That plates get colder downward, and that no line needs a missing plate, cable or material, is
 checked at run time, at every change and whenever a file is opened. The noise, the reading of units

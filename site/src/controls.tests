@@ -2,9 +2,11 @@
 // else shows too.
 import test_tabs { BrowserTab, css }
 import ./pages { choose, enter, open_panel, stored_fridge }
-import ./rules/attenuators { Attenuator }
+import ./rules/attenuators { Attenuator, Decibels }
+import ./rules/cable { Cable, Material }
 import ./rules/example
 import ./rules/fridge { Fridge }
+import ./rules/plate_edits
 
 with test_tabs
 
@@ -107,6 +109,58 @@ test "a choice of cable or material, or a removal, changes just the one that it 
   tab.click("Remove Flux")
   _ = expected.lines.remove(1)
   expect stored_fridge(tab) == expected
+}
+
+// The rules claim what a removal at a position does, so this is about which one a button asks for.
+fn expect_removal(tab: BrowserTab, name: Str, make_change: fn(edit Fridge)) {
+  var expected = stored_fridge(tab)
+  make_change(edit expected)
+  tab.click("Remove {name}")
+  expect stored_fridge(tab) == expected
+  tab.click("Undo")
+}
+
+test "each of twelve attenuators is removed by its own button" {
+  set_time_limit(120s)
+  var start = example.refrigerator()
+  start.lines[1].attenuators =
+    List.filled_by(12, at => Attenuator { decibels: Decibels(1 + at * 5 % 12), plate: at * 3 % 5 })
+  tab = open_panel(start, "Lines")
+  choose(tab, "Flux")
+  for at in 0..12 {
+    expect_removal(tab, "attenuator {at + 1}", fridge => _ = fridge.lines[1].attenuators.remove(at))
+  }
+}
+
+test "each kind of line and each plate is removed by its own button" {
+  set_time_limit(120s)
+  tab = open_panel(example.refrigerator(), "Lines")
+  for at, line in example.refrigerator().lines {
+    choose(tab, line.name)
+    expect_removal(tab, line.name, fridge => _ = fridge.lines.remove(at))
+  }
+
+  tab.click("Plates")
+  for at, plate in example.refrigerator().plates {
+    expect_removal(tab, plate.name, fridge => plate_edits.remove(edit fridge, at))
+  }
+}
+
+test "each spare cable and material is removed by its own button" {
+  set_time_limit(120s)
+  var start = example.refrigerator()
+  spares: List<Text> = ["Spare A", "Spare B", "Spare C"]
+  start.cables += spares.map(name => Cable { ..start.cables[0], name })
+  start.materials += spares.map(name => Material { ..start.materials[0], name })
+  tab = open_panel(start, "Cables")
+  for at, name in spares {
+    tab.click("Cables")
+    tab.type("The cable to edit", name)
+    expect_removal(tab, name, fridge => _ = fridge.cables.remove(4 + at))
+    tab.click("Materials")
+    tab.type("The material to edit", name)
+    expect_removal(tab, name, fridge => _ = fridge.materials.remove(5 + at))
+  }
 }
 
 // Every field, by its panel. An attenuator, a plate or a layer stands for the others like it.

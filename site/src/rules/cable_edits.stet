@@ -28,6 +28,7 @@ pub fn duplicate_material(edit fridge: Fridge, at: Size) {
 
 pub fn remove_cable(edit fridge: Fridge, at: Size) {
   claim fails == any line in old fridge.lines { line.cables.has(at) }
+  claim if succeeds { fridge.cables == (old fridge).cables.without(at) }
 
   // The harm is a line that's given another cable as they're renumbered.
   claim fridge.lines.size == old fridge.lines.size and every kind, line in old fridge.lines {
@@ -48,6 +49,8 @@ pub fn remove_material(edit fridge: Fridge, at: Size) {
   claim fails == any cable in old fridge.cables {
     any layer in cable.layers { layer.material == at }
   }
+
+  claim if succeeds { fridge.materials == (old fridge).materials.without(at) }
 
   // The harm is a layer that's given another table as they're renumbered.
   claim fridge.cables.size == old fridge.cables.size and every which, cable in old fridge.cables {

@@ -20,6 +20,11 @@ pub fn duplicate(edit fridge: Fridge, kind: Size) {
 }
 
 pub fn remove(edit fridge: Fridge, kind: Size) {
+  claim fails == (old fridge.lines.size == 1)
+  claim if succeeds {
+    fridge == Fridge { ..old fridge, lines: (old fridge).lines.without(kind) }
+  }
+
   if fridge.lines.size == 1 { refuse("There has to be a kind of line to count.") }
   _ = fridge.lines.remove(kind)
 }
@@ -33,4 +38,9 @@ pub fn add_attenuator(edit line: Line) {
   line.attenuators.push(Attenuator { decibels: 10, plate: 0 })
 }
 
-pub fn remove_attenuator(edit line: Line, at: Size) { _ = line.attenuators.remove(at) }
+pub fn remove_attenuator(edit line: Line, at: Size) {
+  claim line == Line { ..old line, attenuators: line.attenuators }
+  claim line.attenuators == (old line).attenuators.without(at)
+
+  _ = line.attenuators.remove(at)
+}

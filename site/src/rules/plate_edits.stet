@@ -79,6 +79,18 @@ pub fn remove(edit fridge: Fridge, at: Size) {
   claim fails == (old fridge.plates.size == 1)
   claim if fails { identical(fridge, old fridge) }
 
+  // The other plates stay as they were, but for the length of the one that was next.
+  claim if succeeds {
+    spec others = (old fridge).plates.without(at)
+    fridge.plates.size == others.size and every place, plate in others {
+      if place == at {
+        is_same_plate(fridge.plates[at], plate)
+      } else {
+        fridge.plates[place] == plate
+      }
+    }
+  }
+
   // Only the plate's own attenuators move. They go to the one above, or below if there's none.
   spec heir = if at > 0 { at - 1 } else { 1 }
   claim if succeeds {

@@ -70,6 +70,13 @@ test "attenuators are added, sized, moved and removed" {
   expect mounted(tab) == ["", "20 dB 0.5 dB"]
 }
 
+test "removing Drive's third attenuator leaves the other three where they were" {
+  tab = open_panel(example.refrigerator(), "Lines")
+  tab.click("Remove attenuator 3")
+  expect mounted(tab) == ["", "20 dB", "", "10 dB", "20 dB"] and spares(tab) == "+15 +25 +925 +896"
+  expect tab.texts(css(".verdict b")) == ["Mixing chamber"]
+}
+
 test "a kind is copied with none fitted, and the last kind can't be removed" {
   tab = open_panel(small_fridge(), "Lines")
   tab.click("Copy as a new kind")
