@@ -10,18 +10,6 @@ in Chromium.
     stet test           # runs the tests, some of them in Chromium
     stet release        # writes the site to site/dist
 
-## Questions for the owner
-
-1. **Which cable should a line keep when a plate is removed?** It keeps the lower one, so removing
-   the example's 4 K plate runs Readout's NbTi up to 45 K. It could keep the upper one, or whichever
-   conducts more.
-2. **Should heat be rounded up?** If a line brings 1.38 fW to a plate that can take 1 pW, the page
-   says that 1,000 fit, where 724 do. Rounding up would never promise too many, but could turn away
-   a line that fills a plate exactly.
-3. **Should choosing the earlier Last plate or Build again bring back what was there?** Today only
-   Undo does. A line that's cut short and made long again goes on in its upper cable, with its
-   attenuators still moved up, and a coax that's stripped and rebuilt gets a new shield diameter.
-
 ## Using it
 
 - **Choose a kind of line** at the top. The large number is how many more of that kind fit.
@@ -53,8 +41,12 @@ in Chromium.
   cable length that was there. If that was under 20 mm, the plate isn't added, and the page says
   why. A plate added below the last gets the same length as the last. Removing a plate adds its
   length to that of the plate below, if there is one, up to the limit of 10,000 mm. A line that goes
-  on down has, for that whole length, the cable that it had below the removed plate. That plate's
-  attenuators go to the plate above, or to the one below if there's none, and no others move.
+  on down keeps its lower cable for that whole length, and that can be changed under Lines. The
+  removed plate's attenuators go to the plate above, or to the one below if there's none, and no
+  others move.
+- **Choosing the earlier Last plate or Build again doesn't bring back what was there.** Undo does. A
+  line that's cut short and made long again goes on in its upper cable, with its attenuators still
+  moved up, and a coax that's stripped and rebuilt gets new outer layers.
 
 Your work is kept in the browser, and Download and Open move it as a file. The last 1,000 changes can
 be undone until the page is reloaded, or another tab makes one. The example's figures and tables are
@@ -146,8 +138,9 @@ loads can be worked out by hand.
   one. It applies to all the lines of that kind, whether fitted or extra.
 - If there are more than 1,500 ways, the smallest attenuators stay put, and the page says so.
 - One line's heat is rounded to the nearest femtowatt, which only matters if the plate that runs out
-  gets less than a picowatt or so from it. A line that fills a plate exactly still fits. There's no
-  safety margin, and a plate's temperature doesn't change with its load.
+  gets less than a picowatt or so from it. No real plate can take as little as a picowatt. A line
+  that fills a plate exactly still fits. There's no safety margin, and a plate's temperature doesn't
+  change with its load.
 - There can be 10 plates, 12 kinds of line, and 12 attenuators on a line.
 
 ## The code
