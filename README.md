@@ -72,9 +72,10 @@ Every proof here is about calls that return, so none rules out a panic. No proof
   once that way is used.
 - The proofs stop at what one cable conducts, at what part of a signal each attenuator takes, and at
   turning dBm and watts into whole femtowatts. Those are only tested, by hand and against a plain
-  model on varied refrigerators. It is proved that a signal's heat and its leftover add up to the
-  power that went in. That the page asks about the right refrigerator and kind of line is only
-  tested.
+  model on varied refrigerators. That a signal's power is 10^(dBm/10) mW is tested at every
+  hundredth of a dBm that can be entered, and at random levels between. It is proved that a signal's
+  heat and its leftover add up to the power that went in. That the page asks about the right
+  refrigerator and kind of line is only tested.
 
 **Moving attenuators keeps their total decibels exactly the same.** Sizes are exact tenths of a
 decibel.
@@ -100,6 +101,18 @@ decibel.
   material's chart extends a table.
 - Only tested: that a table has just the rows that were pasted, and drawing the warnings. They show
   under the answer, where they can't be dismissed, and beside each plate that they affect.
+
+**No line of a pasted table, unless it's blank, is left out without the page saying so.**
+
+- Proved: when a table is taken, its points and the lines that are reported as skipped are together
+  at least as many as its lines that aren't blank. Each reported line is one of the table's, and
+  isn't blank. The editor asks for that notice if, and only if, a table is taken with a line
+  reported.
+- Only tested: that the right lines are reported, what the notice says, and that it shows and lasts.
+
+**A file is either refused, changing nothing, or opened with none of its keys passed over.** This is
+only tested, by misspelling each key of varied refrigerators and adding keys at every place in a
+file, and so is that what Download writes opens as the same refrigerator.
 
 **Adding a plate changes no length from the top flange to a plate that was there, and removing it
 again leaves the refrigerator exactly as it was.** It's proved that a new plate cuts one length into
