@@ -1,9 +1,9 @@
 # Heat Down the Wires
 
 A wiring calculator for a dilution refrigerator. It totals the heat that each cable brings to each
-plate, says how many more lines fit, and compares ways of spreading the attenuators. It runs in the
-browser with no server. It's written in Stet, whose pages are experimental, and has only been tried
-in Chromium.
+plate, says how many more lines or whole sets of lines fit, and compares ways of spreading the
+attenuators. It runs in the browser with no server. It's written in Stet, whose pages are
+experimental, and has only been tried in Chromium.
 
     stet run --watch    # serves it at http://127.0.0.1:8080, and needs Node 22.15 or later
     stet prove          # proves the claims
@@ -19,6 +19,19 @@ in Chromium.
   plots the ways of spreading them, as extra lines against thermal noise, and lists the best. The
   list is a table for a line through up to six plates. With more, or in a narrow window, it may be
   cards.
+- **Say what's in a set** under Sets: from 0 to 1,000 lines of each kind, such as all that one chip
+  needs. A set brings no heat until it's fitted. It's kept, undone, reset, downloaded and opened with
+  the rest. A removed kind leaves the set, and a copied kind starts at 0.
+- **Count sets** with the switch beside the answer. The answer, each plate's room, the dashed parts,
+  the table's last row and Compare are then for whole sets, even if the chosen kind has none in the
+  set. Each kind's card is still for that kind alone, and still chooses whose attenuators you work
+  on. The switch starts at lines, and isn't saved or undone. An empty set has no answer, so the page
+  says so and counts lines meanwhile.
+- **Fit sets,** under Sets, adds a whole number of sets to the numbers fitted, as one change,
+  whichever way the switch stands. It's refused for the first of these that holds: the set is empty;
+  some plates would be over their capacity, even if the set brings them nothing; or some kinds would
+  have more than 100,000 lines. The reason names each such plate, with how far over it would be, or
+  each such kind. The answer goes by heat alone, so it may give more sets than can be fitted.
 - **Enter your own refrigerator** under Plates, Lines, Cables and Materials. A field takes a unit,
   as in `20 mK` or `19 uW`, and a conductivity table can be pasted from a spreadsheet.
 - **Each row of a table has two numbers,** parted by a tab, a semicolon, spaces or a comma. A row
@@ -54,7 +67,9 @@ typical ones, and aren't taken from any maker's data sheet.
 
 Open refuses a file that has a key that it doesn't know, at any depth, or the same key twice, and
 the reason names the key. A refused file changes nothing. A line whose `signal` is absent or null
-has no signal. In what the browser has kept, a key that isn't known is skipped.
+has no signal. A line's number in the set is its `in_set`, which is 0 if it's absent, so files and
+work from before there were sets open with an empty one. In what the browser has kept, a key that
+isn't known is skipped.
 
 ## The rules, and how they're checked
 
