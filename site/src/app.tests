@@ -98,7 +98,7 @@ test "every panel fits a phone, however crowded the refrigerator" {
   for fridge in [example.refrigerator(), crowded_fridge()] {
     tab = open_with(fridge)
     tab.resize(360, 740)
-    for panel in ["Compare", "Plates", "Lines", "Cables", "Materials"] {
+    for panel in ["Compare", "Plates", "Lines", "Sets", "Cables", "Materials"] {
       tab.click(css("[role=tab]", text: panel))
       expect not tab.overflows_horizontally(css("html"))
     }
@@ -107,6 +107,6 @@ test "every panel fits a phone, however crowded the refrigerator" {
 
 test "nothing that's pressed or typed at random breaks the page" {
   set_time_limit(180s)
-  open_panel(small_fridge(), each("Compare", "Plates", "Lines", "Cables", "Materials"))
+  open_panel(small_fridge(), each("Compare", "Plates", "Lines", "Sets", "Cables", "Materials"))
     .run_random_steps(40)
 }

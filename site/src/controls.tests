@@ -53,6 +53,18 @@ test "each of a line's fields changes its own value and no other" {
   expect_entry(tab, "Name of Flux", "Bias", fridge => fridge.lines[1].name = "Bias")
 }
 
+test "each of the set's fields changes its own number and no other" {
+  tab = open_at_flux("Sets")
+  for kind, line in example.refrigerator().lines {
+    expect_entry(
+      tab,
+      "{line.name} lines of the set",
+      "1000",
+      fridge => fridge.lines[kind].in_set = 1000,
+    )
+  }
+}
+
 test "each of a cable's and a material's fields changes its own value and no other" {
   tab = open_at_flux("Cables")
   expect_entry(
@@ -186,6 +198,7 @@ const text_fields: List<(Text, List<Text>)> = [
       "Size of attenuator 2",
     ],
   ),
+  ("Sets", ["Flux lines of the set"]),
   (
     "Cables",
     [

@@ -37,3 +37,26 @@ pub fn open_panel(fridge: Fridge, panel: Str) -> BrowserTab {
 pub fn stored_fridge(tab: BrowserTab) -> Fridge {
   json.try_decode<Fridge>(tab.stored(:local, "refrigerator") else "") else panic("none is saved")
 }
+
+// Types a number for each of the example's kinds of line, under Sets.
+pub fn enter_set(tab: BrowserTab, numbers: [Int]) {
+  tab.click("Sets")
+  for kind, name in ["Drive", "Flux", "Readout", "DC bias"] {
+    enter(tab, "{name} lines of the set", "{numbers[kind]}")
+  }
+}
+
+// The numbers that the Sets panel shows, such as "8 8 1 0".
+pub fn shown_set(tab: BrowserTab) -> Text {
+  tab.click("Sets")
+  names = tab.texts(css(".kinds strong"))
+  names.map(name => tab.value("{name} lines of the set")).join(" ")
+}
+
+pub fn open_text(tab: BrowserTab, text: Str) {
+  tab.add_file("fridge.json", "application/json", text.bytes)
+  tab.type(css("input[type=file]"), "fridge.json")
+}
+
+// The example, as it was saved and downloaded before there were sets.
+pub const example_before_sets: Str = embed "before_sets.json"

@@ -6,7 +6,7 @@ import ./names { Name }
 import ./cable { Diameter, Strands }
 import ./conductivity { Kelvin }
 import ./fridge { Capacity, Length, OtherLoad }
-import ./line { Count }
+import ./line { Count, InSet }
 import ./refusal { refuse }
 import ./signal { Dbm, Gigahertz }
 import ./units { Unit }
@@ -34,6 +34,10 @@ pub fn length(typed: Str) -> Length {
 
 pub fn count(typed: Str) -> Count {
   Count.of(typed.trim().to_int() else -1) else refuse("Enter a whole number from 0 to 100000.")
+}
+
+pub fn in_set(typed: Str) -> InSet {
+  InSet.of(typed.trim().to_int() else -1) else refuse("Enter a whole number from 0 to 1000.")
 }
 
 // A blank field means that the line carries no signal.

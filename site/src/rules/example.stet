@@ -41,6 +41,7 @@ fn lines() -> List<Line> {
     Line {
       name: "Drive",
       count: 24,
+      in_set: 8,
       cables: List.filled(5, steel_coax),
       attenuators: [
         Attenuator { decibels: 20, plate: 1 },
@@ -53,6 +54,7 @@ fn lines() -> List<Line> {
     Line {
       name: "Flux",
       count: 16,
+      in_set: 8,
       cables: List.filled(5, cupronickel_coax),
       attenuators: [Attenuator { decibels: 20, plate: 1 }, Attenuator { decibels: 10, plate: 2 }],
       signal: -7.0,
@@ -61,6 +63,7 @@ fn lines() -> List<Line> {
     Line {
       name: "Readout",
       count: 4,
+      in_set: 1,
       cables: List.filled(2, cupronickel_coax) + List.filled(3, superconducting_coax),
     },
     Line { name: "DC bias", count: 4, cables: List.filled(5, loom), frequency: 0.001 },

@@ -9,6 +9,9 @@ test "a refrigerator that makes no sense can't be read" {
   for (sound, broken) in [
     (`"kelvin":3.5`, `"kelvin":45`),
     (`"kelvin":45`, `"kelvin":296`),
+    (`"in_set":8`, `"in_set":1001`),
+    (`"in_set":8`, `"in_set":-1`),
+    (`"in_set":8`, `"in_set":2.5`),
     (`"plate":4`, `"plate":5`),
     (`"cables":[3,3,3,3,3]`, `"cables":[3,3,3,3,4]`),
     (`"cables":[3,3,3,3,3]`, `"cables":[3,3,3,3,3,3]`),

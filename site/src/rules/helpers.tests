@@ -65,7 +65,7 @@ pub fn varied_fridge(seed: Int) -> Fridge {
     length: scatter(edit rng, 50.0, 2000.0),
   })
 
-  Fridge {
+  var fridge = Fridge {
     top: kelvins[0],
     plates,
     lines: List.filled_by(1 + rng.below(3), at => varied_line(edit rng, "Line {at}", plates.size)),
@@ -75,6 +75,9 @@ pub fn varied_fridge(seed: Int) -> Fridge {
       table: varied_table(edit rng),
     }),
   }
+
+  for edit line in fridge.lines { line.in_set = rng.below(4) }
+  fridge
 }
 
 fn varied_line(edit rng: Rng, name: Str, plates: Size) -> Line {

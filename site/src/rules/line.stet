@@ -8,13 +8,15 @@ import ./signal { Dbm, Gigahertz }
 pub const max_attenuators = 12
 
 pub type Count = Int where 0 <= it <= 100_000, "must be a whole number from 0 to 100,000"
+pub type InSet = Int where 0 <= it <= 1000, "must be a whole number from 0 to 1,000"
 
 // A line runs from the top through the first few plates. `cables` has the cable that leads to each
 // of them, as a position among the refrigerator's cables. `signal` is the average power that goes
-// in at the top, if any does.
+// in at the top, if any does. `count` of these lines are fitted, and one set has `in_set` of them.
 pub data Line is Json {
   name: Name,
   count: Count,
+  in_set: InSet = 0,
   cables: List<Size>,
   attenuators: List<Attenuator> = [],
   signal: Dbm? = none,

@@ -5,18 +5,19 @@ import ./line { Line, max_attenuators }
 import ./refusal { refuse }
 import ./names
 
-// The copy goes last. None of it is fitted yet, so it changes no load.
+// The copy goes last. None of it is fitted or in the set yet, so it changes no load and no answer.
 pub fn duplicate(edit fridge: Fridge, kind: Size) {
   claim fails == (old fridge.lines.size == 12)
   claim if succeeds {
     fridge.lines.last() is some(added)
       and fridge.lines
-        == old fridge.lines + [Line { ..(old fridge).lines[kind], name: added.name, count: 0 }]
+        == old fridge.lines
+          + [Line { ..(old fridge).lines[kind], name: added.name, count: 0, in_set: 0 }]
   }
 
   if fridge.lines.size == max_lines { refuse("There can be at most {max_lines} kinds of line.") }
   name = names.unused("Kind", fridge.lines.map(line => line.name))
-  fridge.lines.push(Line { ..fridge.lines[kind], name, count: 0 })
+  fridge.lines.push(Line { ..fridge.lines[kind], name, count: 0, in_set: 0 })
 }
 
 pub fn remove(edit fridge: Fridge, kind: Size) {

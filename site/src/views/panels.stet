@@ -5,11 +5,13 @@ import ./compare { Compare }
 import ./lines_form { LinesForm }
 import ./materials_form { MaterialsForm }
 import ./plates_form { PlatesForm }
+import ./sets_form { SetsForm }
 
 table Panel | label: Str {
   compare   | "Compare"
   plates    | "Plates"
   lines     | "Lines"
+  sets      | "Sets"
   cables    | "Cables"
   materials | "Materials"
 }
@@ -32,6 +34,7 @@ pub view Panels() {
         :compare => <Compare/>
         :plates => <PlatesForm/>
         :lines => <LinesForm/>
+        :sets => <SetsForm/>
         :cables => <CablesForm/>
         :materials => <MaterialsForm/>
       }

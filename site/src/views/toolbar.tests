@@ -1,14 +1,9 @@
 import json
 import test_tabs { BrowserTab, css, open_blank_tab, open_tab }
-import ../pages { choose, open_with, spares, verdict }
+import ../pages { choose, open_text, open_with, spares, verdict }
 import ../rules/helpers { small_fridge }
 
 with test_tabs
-
-fn open_text(tab: BrowserTab, text: Str) {
-  tab.add_file("fridge.json", "application/json", text.bytes)
-  tab.type(css("input[type=file]"), "fridge.json")
-}
 
 // Downloads the refrigerator, changes the first `old_text` in the file, and opens that.
 fn open_edited(tab: BrowserTab, old_text: Str, new_text: Str) {
@@ -96,7 +91,7 @@ test "every panel follows when Undo brings back a smaller refrigerator" {
     tab.type("The {choice} to edit", name)
   }
 
-  for panel in ["Compare", "Plates", "Lines", "Cables", "Materials"] {
+  for panel in ["Compare", "Plates", "Lines", "Sets", "Cables", "Materials"] {
     tab.click(panel)
     tab.click("Undo")
     expect verdict(tab) == "25 more Sensor lines fit" and not tab.has_text(css("main"), "Mixing")
