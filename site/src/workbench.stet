@@ -24,7 +24,8 @@ pub live line = @fridge.lines[@kind]
 pub live plate_loads = loads.of(@fridge)
 pub live warnings = conduction.warnings(@fridge)
 
-pub live headrooms = List.filled_by(@fridge.lines.size, each => extra_lines.of(@plate_loads, each))
+pub live headrooms =
+  List.filled_by(@fridge.lines.size, each => extra_lines.of(@plate_loads, :line(each)))
 
 pub live answer = @headrooms[@kind]
 

@@ -1,5 +1,5 @@
-fn budget(capacity: Femtowatts, load: Femtowatts, per_line: Femtowatts) -> Budget {
-  Budget { capacity, load, per_line }
+fn budget(capacity: Femtowatts, load: Femtowatts, per_batch: Femtowatts) -> Budget {
+  Budget { capacity, load, per_batch }
 }
 
 test "the plate that runs out first sets the number, even if another is fuller" {

@@ -1,4 +1,5 @@
 // The heat on each plate, by source.
+import ./batch { Batch }
 import ./conduction
 import ./fridge { Fridge }
 import ./headroom { Budget }
@@ -27,8 +28,14 @@ pub data LineHeat {
 pub type Source = other | line(kind: Size, cause: Cause)
 pub data Share { source: Source, heat: Femtowatts }
 
-// `one_line` has what a single line of each kind brings, and `shares` has all the plate's heat.
-pub data PlateLoad { capacity: Femtowatts, one_line: List<LineHeat>, shares: List<Share> }
+// `one_line` has what a single line of each kind brings, `one_set` is what a whole set would, and
+// `shares` has all the plate's heat.
+pub data PlateLoad {
+  capacity: Femtowatts,
+  one_line: List<LineHeat>,
+  one_set: Femtowatts,
+  shares: List<Share>,
+}
 
 pub fn LineHeat.by(self, cause: Cause) -> Femtowatts {
   match cause {
@@ -52,12 +59,17 @@ pub fn PlateLoad.extended(self) -> Femtowatts {
   @shares.filter(share => share.source is :line(_, :extended)).sum(share => share.heat)
 }
 
-pub fn PlateLoad.budget(self, kind: Size) -> Budget {
-  require kind < @one_line.size
-  claim result.capacity == @capacity and result.per_line == in_all(@one_line[kind])
+pub fn PlateLoad.budget(self, batch: Batch) -> Budget {
+  require if batch is :line(kind) { kind < @one_line.size }
+  claim result.capacity == @capacity and result.per_batch == from_batch(self, batch)
   claim result.load == @shares.sum(share => share.heat)
 
-  Budget { capacity: @capacity, load: @total(), per_line: @one_line[kind].total() }
+  per_batch = match batch {
+    :line(kind) => @one_line[kind].total()
+    :set => @one_set
+  }
+
+  Budget { capacity: @capacity, load: @total(), per_batch }
 }
 
 pub fn of(fridge: Fridge) -> List<PlateLoad> {
@@ -76,12 +88,15 @@ pub fn of(fridge: Fridge) -> List<PlateLoad> {
     every share in load.shares { is_fair(share, fridge.lines, load.one_line, other) }
   }
 
+  claim every load in result { load.one_set == from_set(fridge.lines, load.one_line) }
+
   by_line = fridge.lines.map(line => line_heat(fridge, line))
   List.filled_by(fridge.plates.size, plate => {
     one_line = by_line.map(heats => heats[plate])
     PlateLoad {
       capacity: heat.from_watts(fridge.plates[plate].capacity),
       one_line,
+      one_set: set_heat(fridge.lines, one_line),
       shares: shares(fridge.lines, one_line, heat.from_watts(fridge.plates[plate].other_load)),
     }
   })
@@ -126,6 +141,16 @@ pub fn line_heat(fridge: Fridge, line: Line) -> List<LineHeat> {
   heats
 }
 
+fn set_heat(lines: [Line], one_line: [LineHeat]) -> Femtowatts {
+  require one_line.size == lines.size
+  claim result == from_set(lines, one_line)
+
+  var sum: Femtowatts = 0
+  for kind, line in lines { sum += line.in_set * one_line[kind].total() }
+
+  sum
+}
+
 pub spec fn in_all(one: LineHeat) -> Int {
   one.conduction + one.extended + one.attenuators + one.leftover
 }
@@ -137,6 +162,18 @@ pub spec fn times(count: Int, one: LineHeat) -> Int {
 // What all the fitted lines bring to a plate.
 pub spec fn from_lines(lines: [Line], one_line: [LineHeat]) -> Int {
   range_list(0, lines.size).sum(kind => times(lines[kind].count, one_line[kind]))
+}
+
+// What all the lines of one set bring to a plate.
+pub spec fn from_set(lines: [Line], one_line: [LineHeat]) -> Int {
+  range_list(0, lines.size).sum(kind => lines[kind].in_set * in_all(one_line[kind]))
+}
+
+pub spec fn from_batch(load: PlateLoad, batch: Batch) -> Int {
+  match batch {
+    :line(kind) => in_all(load.one_line[kind])
+    :set => load.one_set
+  }
 }
 
 spec fn due_to(cause: Cause, one: LineHeat) -> Int {

@@ -24,10 +24,10 @@ test "each kind of line has its own headroom" {
   plates = of(small_fridge())
 
   // Lower has 692.5 µW to spare, and a drive line brings it 103.75 µW.
-  expect headroom.of(plates.map(plate => plate.budget(0))) == :fits(6, [2])
+  expect headroom.of(plates.map(plate => plate.budget(:line(0)))) == :fits(6, [2])
 
   // Upper has 1252.5 mW to spare for 49.5 mW a line, and Middle has 15,725 µW for 495 µW.
-  expect headroom.of(plates.map(plate => plate.budget(1))) == :fits(25, [0])
+  expect headroom.of(plates.map(plate => plate.budget(:line(1)))) == :fits(25, [0])
 }
 
 test "the leftover signal stays on the last plate that its line reaches" {
@@ -66,7 +66,7 @@ test "the most heat that can be entered is still counted" {
   fridge.plates[0].length = 10.0
   fridge.lines[0].count = 100_000
   fridge.lines = List.filled(12, fridge.lines[0])
-  expect headroom.of(of(fridge).map(plate => plate.budget(0))) == :overloaded([0, 1, 2])
+  expect headroom.of(of(fridge).map(plate => plate.budget(:line(0)))) == :overloaded([0, 1, 2])
 }
 
 test "each source's figure, and the part that's a guess, count every kind of line" (seed: Int) {

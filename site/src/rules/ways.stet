@@ -61,13 +61,13 @@ fn without_signal(plate_loads: [PlateLoad], kind: Size, count: Size) -> List<Bud
     result[plate].capacity == load.capacity
       and result[plate].load
         == load.shares.sum(share => share.heat) - count * (one.attenuators + one.leftover)
-      and result[plate].per_line == one.conduction + one.extended
+      and result[plate].per_batch == one.conduction + one.extended
   }
 
   plate_loads.map(plate => {
-    budget = plate.budget(kind)
+    budget = plate.budget(:line(kind))
     heat = plate.one_line[kind].attenuators + plate.one_line[kind].leftover
-    Budget { ..budget, load: budget.load - count * heat, per_line: budget.per_line - heat }
+    Budget { ..budget, load: budget.load - count * heat, per_batch: budget.per_batch - heat }
   })
 }
 
@@ -78,14 +78,14 @@ fn with_signal(take budgets: List<Budget>, line: Line, attenuation: [Decibels]) 
     spec heat = signal_heat(line, attenuation, plate)
     result[plate].capacity == before.capacity
       and result[plate].load == before.load + line.count * heat
-      and result[plate].per_line == before.per_line + heat
+      and result[plate].per_batch == before.per_batch + heat
   }
 
   dissipation = signal.dissipate(line.power(), attenuation)
   for plate, absorbed in dissipation.absorbed {
     heat = absorbed + (if plate == line.reach() - 1 { dissipation.leftover } else { 0 })
     budgets[plate].load += line.count * heat
-    budgets[plate].per_line += heat
+    budgets[plate].per_batch += heat
   }
 
   budgets
@@ -152,7 +152,7 @@ pub proof fn way_keeps_its_promise(fridge: Fridge, moved: Fridge, kind: Size, wa
     way.attenuation,
   ) returns _
 
-  claim if extra_lines.of(loads.of(moved), kind) returns answer { answer == way.headroom }
+  claim if extra_lines.of(loads.of(moved), :line(kind)) returns answer { answer == way.headroom }
 
   prove moved.lines[kind].attenuation() == way.attenuation
   same_budgets(fridge, moved, kind, way.attenuation)

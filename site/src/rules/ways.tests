@@ -41,7 +41,7 @@ test "a way promises just what using it gives" (parts: Parts, level: Dbm, reach:
   for way in compare_first(fridge).ways {
     fridge.lines[0].spread(way.placement)
     expect fridge.lines[0].attenuation() == way.attenuation
-    expect headroom.of(loads.of(fridge).map(plate => plate.budget(0))) == way.headroom
+    expect headroom.of(loads.of(fridge).map(plate => plate.budget(:line(0)))) == way.headroom
   }
 }
 

@@ -36,7 +36,7 @@ pub view Answer() {
 
 view Fits(lines: i128, plates: [Size]) {
   first = workbench.fridge.plates[plates[0]].name
-  budget = workbench.plate_loads[plates[0]].budget(workbench.kind)
+  budget = workbench.plate_loads[plates[0]].budget(:line(workbench.kind))
   names = words.plate_names(workbench.fridge, plates)
 
   <strong class="figure">{words.whole(lines)}</strong>
@@ -52,7 +52,7 @@ view Fits(lines: i128, plates: [Size]) {
         <b>{names}</b>
         " run out together. {first} has "
       }
-      "{units.watts(budget.capacity - budget.load)} to spare, and each line brings it {units.watts(budget.per_line)}."
+      "{units.watts(budget.capacity - budget.load)} to spare, and each line brings it {units.watts(budget.per_batch)}."
     </p>
   </div>
 }

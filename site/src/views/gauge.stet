@@ -47,7 +47,7 @@ pub view Gauge(plate: Size, span: Span) {
 }
 
 view Room(plate: Size, load: PlateLoad) {
-  budget = load.budget(workbench.kind)
+  budget = load.budget(:line(workbench.kind))
 
   if budget.is_overloaded() {
     <span class="room badge danger">"Overloaded"</span>

@@ -67,7 +67,7 @@ fn sum_rows(plates: [PlateLoad]) -> List<Row> {
     sum_row("Capacity", plates.map(plate => units.watts(plate.capacity))),
     sum_row(
       "One more {workbench.line.name} line",
-      plates.map(plate => figure(plate.budget(workbench.kind).per_line)),
+      plates.map(plate => figure(plate.budget(:line(workbench.kind)).per_batch)),
     ),
   ]
 }

@@ -1,27 +1,30 @@
-// Each further line adds the same heat to a plate, whatever is fitted already.
+// Each further batch adds the same heat to a plate, whatever is fitted already.
 part of extra_lines
 
-proof fn loads_grow(fridge: Fridge, fuller: Fridge, kind: Size, more: Size) {
-  require has_more(fridge, fuller, kind, more)
+proof fn loads_grow(fridge: Fridge, fuller: Fridge, batch: Batch, more: Size) {
+  require has_more(fridge, fuller, batch, more)
   require loads.of(fridge) returns _, loads.of(fuller) returns _
   claim every plate, load in loads.of(fridge) {
-    heat_on(loads.of(fuller)[plate]) == heat_on(load) + more * in_all(load.one_line[kind])
+    heat_on(loads.of(fuller)[plate]) == heat_on(load) + more * from_batch(load, batch)
   } by {
-    load_grows(fridge, fuller, kind, more, plate)
+    load_grows(fridge, fuller, batch, more, plate)
   }
 }
 
-proof fn load_grows(fridge: Fridge, fuller: Fridge, kind: Size, more: Size, plate: Size) {
-  require has_more(fridge, fuller, kind, more), plate < fridge.plates.size
+proof fn load_grows(fridge: Fridge, fuller: Fridge, batch: Batch, more: Size, plate: Size) {
+  require has_more(fridge, fuller, batch, more), plate < fridge.plates.size
   require loads.of(fridge) returns _, loads.of(fuller) returns _
 
   spec before = loads.of(fridge)[plate]
   spec after = loads.of(fuller)[plate]
-  claim heat_on(after) == heat_on(before) + more * in_all(before.one_line[kind])
+  claim heat_on(after) == heat_on(before) + more * from_batch(before, batch)
 
   // What one line brings doesn't depend on how many are fitted.
   prove before.one_line == after.one_line
-  sum_grows(fridge.lines, fuller.lines, before.one_line, kind, more)
+  match batch {
+    :line(kind) => sum_grows(fridge.lines, fuller.lines, before.one_line, kind, more)
+    :set => sum_grows_by_sets(fridge.lines, fuller.lines, before.one_line, more)
+  }
 }
 
 proof fn sum_grows(lines: [Line], fuller: [Line], one_line: [LineHeat], kind: Size, more: Size) {
@@ -39,4 +42,11 @@ proof fn sum_grows(lines: [Line], fuller: [Line], one_line: [LineHeat], kind: Si
     at => loads.times(fuller[at].count, one_line[at]),
     at => loads.times(lines[at].count, one_line[at]),
   )
+}
+
+proof fn sum_grows_by_sets(lines: [Line], fuller: [Line], one_line: [LineHeat], more: Size) {
+  require fuller.size == lines.size, one_line.size == lines.size
+  require every at, line in lines { fuller[at].count == line.count + more * line.in_set }
+  claim loads.from_lines(fuller, one_line)
+    == loads.from_lines(lines, one_line) + more * loads.from_set(lines, one_line)
 }

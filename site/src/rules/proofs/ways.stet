@@ -12,7 +12,7 @@ proof fn same_budgets(fridge: Fridge, moved: Fridge, kind: Size, attenuation: [D
     without_signal(loads.of(fridge), kind, line.count),
     line,
     attenuation,
-  ) returns quick and extra_lines.budgets(loads.of(moved), kind) returns slow {
+  ) returns quick and extra_lines.budgets(loads.of(moved), :line(kind)) returns slow {
     quick == slow
   }
 
