@@ -33,6 +33,9 @@ h2, h3, p, label, .kinds strong, .toast { overflow-wrap: anywhere; }
 .kind-10 { --line: light-dark(#39802a, #9be58a); }
 .kind-11 { --line: light-dark(#b03a55, #ffa8b8); }
 
+/* A set is of several kinds, so it takes the color of none. */
+.for-sets { --line: light-dark(#3d4a63, #dbe4f5); }
+
 /* A heat has the color of its line, and a pattern for its cause. */
 .heat.conduction { background: var(--line); }
 .heat.extended { background: repeating-linear-gradient(135deg, var(--line) 0 3px, #ffc53d 3px 6px); }

@@ -95,9 +95,11 @@ fn crowded_fridge() -> Fridge {
 
 test "every panel fits a phone, however crowded the refrigerator" {
   set_time_limit(120s)
+  counting = each("Count lines", "Count sets")
   for fridge in [example.refrigerator(), crowded_fridge()] {
     tab = open_with(fridge)
     tab.resize(360, 740)
+    tab.click(counting)
     for panel in ["Compare", "Plates", "Lines", "Sets", "Cables", "Materials"] {
       tab.click(css("[role=tab]", text: panel))
       expect not tab.overflows_horizontally(css("html"))

@@ -1,11 +1,13 @@
 // The refrigerator that's being worked on, and the figures that follow from it.
 import storage
 import extra/undo
+import ./rules/batch { Batch }
 import ./rules/conduction
 import ./rules/example
 import ./rules/extra_lines
 import ./rules/fridge { Fridge }
 import ./rules/loads
+import ./rules/sets
 
 var history = undo.History<Fridge>.new()
 
@@ -14,12 +16,17 @@ live saved =
   storage.slot("refrigerator", example.refrigerator(), on.outside_change: @history.clear())
 
 var chosen_kind: Size = 0
+pub var wants_sets = false
 
 pub live fridge = @saved.value
 
-// The kind of line that the page is answering for. The choice may outlast the line.
+// The kind of line that's being worked on. The choice may outlast the line.
 pub live kind: Size = min(@chosen_kind, @fridge.lines.size - 1)
 pub live line = @fridge.lines[@kind]
+
+// What the page is answering for. An empty set has no answer, so lines are counted meanwhile.
+pub live batch: Batch = if @wants_sets and not sets.is_empty(@fridge) { :set } else { :line(@kind) }
+pub live counts_sets = @batch == :set
 
 pub live plate_loads = loads.of(@fridge)
 pub live warnings = conduction.warnings(@fridge)
@@ -27,13 +34,14 @@ pub live warnings = conduction.warnings(@fridge)
 pub live headrooms =
   List.filled_by(@fridge.lines.size, each => extra_lines.of(@plate_loads, :line(each)))
 
-pub live answer = @headrooms[@kind]
+pub live answer = extra_lines.of(@plate_loads, @batch)
 
 pub live is_unreadable = @saved.is_unreadable
 pub live can_undo = @history.can_undo()
 pub live can_redo = @history.can_redo()
 
 pub fn choose(position: Size) { @chosen_kind = position }
+pub fn count_sets(is_wanted: Bool) { @wants_sets = is_wanted }
 
 // Makes a change, saves it, and lets it be undone. One that fails leaves everything as it was.
 pub fn change<E>(make_change: fn(edit Fridge) fails E) fails E {

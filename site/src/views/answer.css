@@ -20,6 +20,12 @@
 }
 .figure.danger { color: var(--destructive); }
 
+.verdict .unfilled { color: var(--warning); font-weight: 650; }
+
+.choices { display: grid; gap: 0.4rem; }
+.counting { display: flex; flex-wrap: wrap; align-items: center; gap: 0.2rem 0.75rem; }
+.counting small { color: var(--muted-foreground); }
+
 .kinds { display: flex; flex-wrap: wrap; gap: 0.5rem; }
 
 .kinds button {

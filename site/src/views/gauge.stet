@@ -47,14 +47,14 @@ pub view Gauge(plate: Size, span: Span) {
 }
 
 view Room(plate: Size, load: PlateLoad) {
-  budget = load.budget(:line(workbench.kind))
+  budget = load.budget(workbench.batch)
 
   if budget.is_overloaded() {
     <span class="room badge danger">"Overloaded"</span>
-  } else if workbench.answer is :fits(lines, plates) and plates.has(plate) {
-    <span class="room limit kind-{workbench.kind}">"Runs out after {words.whole(lines)}"</span>
-  } else if budget.room() is some(lines) {
-    <span class="room">"Room for {words.whole(lines)}"</span>
+  } else if workbench.answer is :fits(batches, plates) and plates.has(plate) {
+    <span class="room limit kind-{workbench.kind}" class.for-sets={workbench.counts_sets}>"Runs out after {words.whole(batches)}{words.sets_suffix(workbench.batch, batches)}"</span>
+  } else if budget.room() is some(batches) {
+    <span class="room">"Room for {words.whole(batches)}{words.sets_suffix(workbench.batch, batches)}"</span>
   }
 }
 
@@ -64,12 +64,13 @@ view Bar(load: PlateLoad, span: Span) {
 
   <div class="bar" aria-hidden="true">
     for share in load.shares key share.source { <Segment share={share} whole={whole}/> }
-    if span == :capacity and workbench.answer is :fits(lines, _) {
-      extra = lines * load.one_line[workbench.kind].total()
+    if span == :capacity and workbench.answer is :fits(batches, _) {
+      extra = batches * load.budget(workbench.batch).per_batch
       <i
         class="heat extra kind-{workbench.kind}"
+        class.for-sets={workbench.counts_sets}
         style.width="{width(extra, whole)}%"
-        data-tip="{words.whole(lines)} more would add {units.watts(extra)}"
+        data-tip="{words.whole(batches)} more{words.sets_suffix(workbench.batch, batches)} would add {units.watts(extra)}"
       ></i>
     }
     if load.total() > load.capacity {

@@ -66,8 +66,8 @@ fn sum_rows(plates: [PlateLoad]) -> List<Row> {
     sum_row("Total load", plates.map(plate => units.watts(plate.total()))),
     sum_row("Capacity", plates.map(plate => units.watts(plate.capacity))),
     sum_row(
-      "One more {workbench.line.name} line",
-      plates.map(plate => figure(plate.budget(:line(workbench.kind)).per_batch)),
+      "One more {words.batch_name(workbench.fridge, workbench.batch)}",
+      plates.map(plate => figure(plate.budget(workbench.batch).per_batch)),
     ),
   ]
 }

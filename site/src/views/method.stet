@@ -15,9 +15,9 @@ pub view Method() {
       </p>
     </div>
     <div>
-      <h2>"Extra lines"</h2>
+      <h2>"Extra lines and sets"</h2>
       <p>
-        "Each kind's number is for adding that kind alone, with the plates at the temperatures that you gave. It's rounded down, and has no safety margin, so enter only the capacity that you're willing to use."
+        "Each kind's number is for adding that kind alone, and the number of sets is for adding all of a set's lines together. Both are for the plates at the temperatures that you gave. They're rounded down, and have no safety margin, so enter only the capacity that you're willing to use."
       </p>
     </div>
   </footer>

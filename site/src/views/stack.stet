@@ -5,6 +5,7 @@ import ../rules/units { Unit }
 import ../workbench
 import ./gauge { Gauge, Span }
 import ./wiring { Wiring }
+import ./words
 
 pub view Stack() {
   var span = Span.capacity
@@ -52,6 +53,9 @@ view Legend() {
       <li><i class="swatch heat {cause.name}"></i>{cause.label}</li>
     }
     <li><i class="swatch heat other"></i>"Other load"</li>
-    <li><i class="swatch heat extra"></i>"Extra lines"</li>
+    <li>
+      <i class="swatch heat extra" class.for-sets={workbench.counts_sets}></i>
+      "Extra {words.noun(workbench.batch)}s"
+    </li>
   </ul>
 }

@@ -1,6 +1,7 @@
 // Phrases that several views share.
 import unicode
 import ../rules/attenuators { Decibels }
+import ../rules/batch { Batch }
 import ../rules/fridge { Fridge }
 import ../rules/headroom { Headroom }
 import ../rules/loads { Source }
@@ -37,6 +38,26 @@ pub fn source_name(fridge: Fridge, source: Source) -> Text {
     :other => "Other load"
     :line(kind, cause) => "{fridge.lines[kind].name}: {cause.label.lower_ascii()}"
   }
+}
+
+pub fn noun(batch: Batch) -> Text {
+  if batch == :set { "set" } else { "line" }
+}
+
+// Names what's counted, as in "Drive line" or "set".
+pub fn batch_name(fridge: Fridge, batch: Batch) -> Text {
+  if batch is :line(kind) { "{fridge.lines[kind].name} line" } else { "set" }
+}
+
+// Lists what's in the set, as in "8 Drive and 1 Readout".
+pub fn set_contents(fridge: Fridge) -> Text {
+  members = fridge.lines.filter(line => line.in_set > 0)
+  listed(members.map(line => "{whole(line.in_set)} {line.name}"))
+}
+
+// The unit that follows a number of sets. A number of lines stands alone.
+pub fn sets_suffix(batch: Batch, count: i128) -> Text {
+  if batch != :set { "" } else if count == 1 { " set" } else { " sets" }
 }
 
 pub fn whole(count: i128) -> Text { "{count}".with_commas() }
