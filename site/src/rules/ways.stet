@@ -1,6 +1,7 @@
 // Compares ways of spreading a line's attenuators. Warm plates can take their heat, so more lines
 // fit, but only cold ones make a line quiet.
 import ./attenuators { Decibels }
+import ./batch { Batch }
 import ./extra_lines
 import ./fridge { Fridge }
 import ./headroom { Budget, Headroom }
@@ -15,13 +16,13 @@ part proofs/ways
 pub const max_ways = 1500
 
 // What would follow if all the lines of a kind, fitted and extra, had their attenuators placed so.
-// `noise` is in thermal photons at the line's end.
+// `headroom` is for whatever is being counted, and `noise` is in thermal photons at the line's end.
 pub data Way { placement: List<Size>, attenuation: List<Decibels>, headroom: Headroom, noise: F64 }
 
 // The first of the ways is the line's own.
 pub data Comparison { ways: List<Way>, unmoved: Size }
 
-pub fn compare(fridge: Fridge, plate_loads: [PlateLoad], kind: Size) -> Comparison {
+pub fn compare(fridge: Fridge, plate_loads: [PlateLoad], kind: Size, batch: Batch) -> Comparison {
   require kind < fridge.lines.size
   claim every way in result.ways {
     way.attenuation.sum(share => share.units)
@@ -30,13 +31,15 @@ pub fn compare(fridge: Fridge, plate_loads: [PlateLoad], kind: Size) -> Comparis
 
   claim every way in result.ways {
     spec own = fridge.lines[kind]
-    spec rest = without_signal(plate_loads, kind, own.count)
+    spec in_batch = batch.lines_of(fridge.lines, kind)
+    spec rest = without_signal(plate_loads, kind, own.count, batch, in_batch)
     way.attenuation == spreads.attenuation(own, way.placement)
-      and way.headroom == headroom.of(with_signal(rest, own, way.attenuation))
+      and way.headroom == headroom.of(with_signal(rest, own, in_batch, way.attenuation))
   }
 
   line = fridge.lines[kind]
-  unpowered = without_signal(plate_loads, kind, line.count)
+  in_batch = batch.lines_of(fridge.lines, kind)
+  unpowered = without_signal(plate_loads, kind, line.count, batch, in_batch)
   kelvins = fridge.plates.map(plate => plate.kelvin)
   found = spreads.of(line, max_ways)
   var ways = List<Way>()
@@ -45,7 +48,7 @@ pub fn compare(fridge: Fridge, plate_loads: [PlateLoad], kind: Size) -> Comparis
     ways.push(Way {
       placement,
       attenuation,
-      headroom: headroom.of(with_signal(copy unpowered, line, attenuation)),
+      headroom: headroom.of(with_signal(copy unpowered, line, in_batch, attenuation)),
       noise: signal.noise(line.frequency, fridge.top, kelvins, attenuation),
     })
   }
@@ -53,39 +56,56 @@ pub fn compare(fridge: Fridge, plate_loads: [PlateLoad], kind: Size) -> Comparis
   Comparison { ways, unmoved: found.unmoved }
 }
 
-// Only the signal's heat depends on the attenuators, so the rest is worked out just once.
-fn without_signal(plate_loads: [PlateLoad], kind: Size, count: Size) -> List<Budget> {
+// Only the signal's heat depends on the attenuators, so the rest is worked out just once. `count`
+// lines of the kind are fitted, and a batch has `in_batch` of them.
+fn without_signal(
+  plate_loads: [PlateLoad],
+  kind: Size,
+  count: Size,
+  batch: Batch,
+  in_batch: Size,
+) -> List<Budget> {
   claim result.size == plate_loads.size
   claim every plate, load in plate_loads {
     spec one = load.one_line[kind]
     result[plate].capacity == load.capacity
       and result[plate].load
         == load.shares.sum(share => share.heat) - count * (one.attenuators + one.leftover)
-      and result[plate].per_batch == one.conduction + one.extended
+      and result[plate].per_batch
+        == loads.from_batch(load, batch) - in_batch * (one.attenuators + one.leftover)
   }
 
   plate_loads.map(plate => {
-    budget = plate.budget(:line(kind))
+    budget = plate.budget(batch)
     heat = plate.one_line[kind].attenuators + plate.one_line[kind].leftover
-    Budget { ..budget, load: budget.load - count * heat, per_batch: budget.per_batch - heat }
+    Budget {
+      ..budget,
+      load: budget.load - count * heat,
+      per_batch: budget.per_batch - in_batch * heat,
+    }
   })
 }
 
-fn with_signal(take budgets: List<Budget>, line: Line, attenuation: [Decibels]) -> List<Budget> {
+fn with_signal(
+  take budgets: List<Budget>,
+  line: Line,
+  in_batch: Size,
+  attenuation: [Decibels],
+) -> List<Budget> {
   require attenuation.size == line.reach() <= budgets.size
   claim result.size == old budgets.size
   claim every plate, before in old budgets {
     spec heat = signal_heat(line, attenuation, plate)
     result[plate].capacity == before.capacity
       and result[plate].load == before.load + line.count * heat
-      and result[plate].per_batch == before.per_batch + heat
+      and result[plate].per_batch == before.per_batch + in_batch * heat
   }
 
   dissipation = signal.dissipate(line.power(), attenuation)
   for plate, absorbed in dissipation.absorbed {
     heat = absorbed + (if plate == line.reach() - 1 { dissipation.leftover } else { 0 })
     budgets[plate].load += line.count * heat
-    budgets[plate].per_batch += heat
+    budgets[plate].per_batch += in_batch * heat
   }
 
   budgets
@@ -99,17 +119,17 @@ spec fn signal_heat(line: Line, attenuation: [Decibels], plate: Int) -> Int {
     + (if plate == line.cables.size - 1 { dissipation.leftover } else { 0 })
 }
 
-// Orders ways by their extra lines. One that overloads a plate comes below one that fits none.
+// Orders ways by their extra batches. One that overloads a plate comes below one that fits none.
 pub fn Way.rank(self) -> Int {
   match @headroom {
     :overloaded(_) => -1
-    :fits(lines, _) => Int(lines)
+    :fits(batches, _) => Int(batches)
     :unlimited => Int.max_value()
   }
 }
 
 // Returns the ways that overload nothing, and that no other beats on both counts. They run from the
-// quietest to the one that fits the most lines. Of two that tie, the earlier is kept.
+// quietest to the one that fits the most. Of two that tie, the earlier is kept.
 pub fn Comparison.best(self) -> List<Way> {
   var best = List<Way>()
   for way in @ways.sorted_by(each => (each.noise.ordered_bits(), -each.rank())) {
@@ -121,41 +141,49 @@ pub fn Comparison.best(self) -> List<Way> {
 
 pub fn Comparison.present(self) -> Way { @ways[0] }
 
-// The way that fits the most lines with no more noise, if it fits more than the present one.
+// The way that fits the most with no more noise, if it fits more than the present one.
 pub fn Comparison.roomier(self) -> Way? {
   way = try @best().last_where(each => each.noise <= @present().noise)
   if way.rank() > @present().rank() { way } else { none }
 }
 
-// The quietest way that fits no fewer lines, if it's quieter than the present one or ends an
+// The quietest way that fits no fewer, if it's quieter than the present one or ends an
 // overload.
 pub fn Comparison.quieter(self) -> Way? {
   way = try @best().first_where(each => each.rank() >= @present().rank())
   if way.noise < @present().noise or @present().rank() < 0 { way } else { none }
 }
 
-// The harm is a way that promises more lines than the page does once that way is used. `compare`
-// takes a short cut, and this holds it against working everything out again.
-pub proof fn way_keeps_its_promise(fridge: Fridge, moved: Fridge, kind: Size, way: Way) {
+// The harm is a way that promises more lines or sets than the page does once that way is used.
+// `compare` takes a short cut, and this holds it against working everything out again.
+pub proof fn way_keeps_its_promise(
+  fridge: Fridge,
+  moved: Fridge,
+  kind: Size,
+  batch: Batch,
+  way: Way,
+) {
   require only_attenuators_differ(fridge, moved, kind)
 
   spec line = fridge.lines[kind]
+  spec in_batch = batch.lines_of(fridge.lines, kind)
 
   require moved.lines[kind].attenuators == attenuators.placed(line.attenuators, way.placement)
-  require compare(fridge, loads.of(fridge), kind).ways.any(each => identical(each, way))
+  require compare(fridge, loads.of(fridge), kind, batch).ways.any(each => identical(each, way))
 
   // The page makes each of these calls, so they only leave out a panic.
   require loads.of(moved) returns _, signal.dissipate(line.power(), way.attenuation) returns _
   require with_signal(
-    without_signal(loads.of(fridge), kind, line.count),
+    without_signal(loads.of(fridge), kind, line.count, batch, in_batch),
     line,
+    in_batch,
     way.attenuation,
   ) returns _
 
-  claim if extra_lines.of(loads.of(moved), :line(kind)) returns answer { answer == way.headroom }
+  claim if extra_lines.of(loads.of(moved), batch) returns answer { answer == way.headroom }
 
   prove moved.lines[kind].attenuation() == way.attenuation
-  same_budgets(fridge, moved, kind, way.attenuation)
+  same_budgets(fridge, moved, kind, batch, way.attenuation)
 }
 
 spec fn only_attenuators_differ(fridge: Fridge, moved: Fridge, kind: Size) -> Bool {

@@ -16,7 +16,7 @@ fn fridge_with(parts: [Part], level: Dbm) -> Fridge {
   fridge
 }
 
-fn compare_first(fridge: Fridge) -> Comparison { compare(fridge, loads.of(fridge), 0) }
+fn compare_first(fridge: Fridge) -> Comparison { compare(fridge, loads.of(fridge), 0, :line(0)) }
 
 test "ways that put the same decibels on each plate count once" {
   // Two 10s and a 20 have 6 × 3 placements. "10 + 10 here, 20 there" equals its reverse 3 times.
@@ -42,6 +42,17 @@ test "a way promises just what using it gives" (parts: Parts, level: Dbm, reach:
     fridge.lines[0].spread(way.placement)
     expect fridge.lines[0].attenuation() == way.attenuation
     expect headroom.of(loads.of(fridge).map(plate => plate.budget(:line(0)))) == way.headroom
+  }
+}
+
+test "a way promises just the sets that using it gives, whatever its kind has in one" (seed: Int) {
+  fridge = varied_fridge(seed)
+  for kind in 0..fridge.lines.size {
+    for way in compare(fridge, loads.of(fridge), kind, :set).ways {
+      var moved = copy fridge
+      moved.lines[kind].spread(way.placement)
+      expect extra_lines.of(loads.of(moved), :set) == way.headroom
+    }
   }
 }
 
@@ -84,7 +95,7 @@ test "with too many ways to try, the smallest attenuators stay put" {
 test "each way's noise agrees with a plain model, for any kind of line" (seed: Int) {
   fridge = varied_fridge(seed)
   for kind, line in fridge.lines {
-    for way in compare(fridge, loads.of(fridge), kind).ways {
+    for way in compare(fridge, loads.of(fridge), kind, :line(kind)).ways {
       var moved = copy line
       moved.spread(way.placement)
       expect is_close(way.noise, model.noise(fridge, moved), within: 1e-6)

@@ -25,13 +25,17 @@ pub view Compare() {
 
 view Ways() {
   var lists_all = false
-  live comparison = ways.compare(workbench.fridge, workbench.plate_loads, workbench.kind)
+  live comparison =
+    ways.compare(workbench.fridge, workbench.plate_loads, workbench.kind, workbench.batch)
   live listed = if @lists_all { @comparison.ways } else { present_and_best(@comparison) }
 
   <p class="muted introduction">
     "Compare {@comparison.ways.size.with_noun("way", "ways")} to spread the same "
     <b class="total">"{words.decibels(attenuators.total(workbench.line.attenuators))} dB"</b>
     ". Warm plates can take the heat, but only cold ones quiet the noise at {Unit.gigahertz.exact(workbench.line.frequency)}. Drag an attenuator in the stack, or pick a point."
+    if workbench.counts_sets {
+      " Each way for the {workbench.line.name} lines is scored by extra sets."
+    }
   </p>
   if @comparison.unmoved > 0 {
     <p class="alert">
@@ -48,20 +52,21 @@ view Ways() {
 
 view Suggestions(comparison: Comparison) {
   (roomier, quieter) = (comparison.roomier(), comparison.quieter())
+  noun = words.noun(workbench.batch)
 
   <div class="row suggestions">
     if roomier is some(way) and roomier != quieter {
-      <Suggestion title="Most lines for no more noise" way={way}/>
+      <Suggestion title="Most {noun}s for no more noise" way={way}/>
     }
     if quieter is some(way) {
-      <Suggestion title="Least noise for no fewer lines" way={way}/>
+      <Suggestion title="Least noise for no fewer {noun}s" way={way}/>
     }
     if roomier is none and quieter is none {
       if comparison.present().rank() < 0 {
         <p class="danger">"None of these ways ends the overload."</p>
       } else {
         <p class="success">
-          "None of these ways fits more lines or is quieter, without giving up the other."
+          "None of these ways fits more {noun}s or is quieter, without giving up the other."
         </p>
       }
     }
@@ -71,7 +76,7 @@ view Suggestions(comparison: Comparison) {
 view Suggestion(title: Str, way: Way) {
   <button class="plain suggestion" on.click={use(way)}>
     <strong>{title}</strong>
-    <small>{words.way_summary(way)}</small>
+    <small>{words.way_summary(way, workbench.batch)}</small>
     <span>"Use"</span>
   </button>
 }

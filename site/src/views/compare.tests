@@ -1,5 +1,5 @@
 import test_tabs { BrowserTab, css, open_tab }
-import ../pages { choose, mounted, open_with, verdict }
+import ../pages { choose, mounted, open_with, spares, verdict }
 import ../rules/attenuators { Attenuator, Decibels }
 import ../rules/example
 import ../rules/helpers { small_fridge }
@@ -80,6 +80,55 @@ test "both a roomier and a quieter way are suggested, for whichever kind is chos
   expect verdict(tab) == "10 more Drive lines fit"
 }
 
+test "while sets are counted, each way is scored by sets, and says so" {
+  tab = open_tab("/")
+  tab.click("Count sets")
+  expect tab.has_text(css(".introduction"), "Compare 185 ways")
+    and tab.has_text(css(".introduction"), "scored by extra sets")
+  expect tab.is_visible("Extra sets →") and tab.is_visible(css(".ways th", text: "Extra sets"))
+  expect rows(tab) == [
+    "0 10 10 20 20 +5 Cold plate 0.00196 Use",
+    "0 20 0 20 20 +5 Cold plate 0.00277 Now",
+    "0 10 20 10 20 +6 Mixing chamber 0.00429 Use",
+    "0 10 20 20 10 +7 Mixing chamber 0.00965 Use",
+  ]
+  expect tab.texts(css(".suggestion strong, .suggestion small"))
+    == ["Least noise for no fewer sets", "0 / 10 / 10 / 20 / 20 dB: +5 sets, 0.00196 photons"]
+  expect tab.count(css(".best[data-tip='0 / 10 / 20 / 20 / 10 dB: +7 sets, 0.00965 photons']")) == 1
+
+  tab.click("Use 0 / 10 / 20 / 10 / 20")
+  expect verdict(tab) == "6 more sets fit" and tab.texts(css(".verdict b")) == ["Mixing chamber"]
+  expect spares(tab).starts_with("+143 ") and tab.texts(css(".total")) == ["60 dB"]
+  expect tab.has_text(css(".suggestions"), "None of these ways fits more sets")
+}
+
+test "two ways that fit as many lines may not fit as many sets" {
+  tab = open_tab("/")
+  tab.click("Count sets")
+  choose(tab, "Flux")
+  tab.click("Also list the ways that another beats")
+  for (counting, present, other) in [("sets", 5, 2), ("lines", 59, 59)] {
+    tab.click("Count {counting}")
+    expect rows(tab).any(row => row.starts_with("0 20 10 0 0 +{present} ") and row.ends_with("Now"))
+    expect rows(tab).any(row => row.starts_with("0 20 0 10 0 +{other} "))
+  }
+}
+
+// A set brings Middle 495 µW. Without the two Drive lines' signal, Middle has 3,525 µW to spare.
+// That signal brings it 1,800 µW as things are, and 20 µW or less with 20 dB on Upper.
+test "a kind with none in the set is scored by sets too, since its fitted lines' heat moves" {
+  var fridge = small_fridge()
+  fridge.plates[1].capacity = 6e-3
+  fridge.lines[1].in_set = 1
+  tab = open_with(fridge)
+  tab.click("Count sets")
+  expect verdict(tab) == "3 more sets fit"
+  tab.click("Also list the ways that another beats")
+  expect rows(tab).any(row => row.starts_with("20 10 0 +7 Middle"))
+  tab.click("Use 20 / 10 / 0")
+  expect verdict(tab) == "7 more sets fit"
+}
+
 // Each way is a row under the columns' headings, and nothing is cut off at the side.
 fn expect_table(tab: BrowserTab) {
   expect tab.is_visible(css(".ways th", text: "Runs out first"))
@@ -111,6 +160,9 @@ test "with up to six plates, the ways are a table in any window over 768 pixels 
   tab = open_with(fridge)
   for width in [769, 1055, 1056, 1300, 1920] {
     tab.resize(width, 900)
-    expect_table(tab)
+    for counting in ["Count lines", "Count sets"] {
+      tab.click(counting)
+      expect_table(tab)
+    }
   }
 }

@@ -1,5 +1,6 @@
-// Every way of spreading the attenuators, as a point of noise against extra lines.
+// Every way of spreading the attenuators, as a point of noise against extra lines or sets.
 import ../rules/ways { Comparison, Way }
+import ../workbench
 import ./axis { Axis, Grid }
 import ./words
 
@@ -14,14 +15,15 @@ pub view WaysChart(comparison: Comparison, on.pick: Way) {
   y = axis.logarithmic(comparison.ways.map(way => way.noise), 206.0, 26.0)
   best = comparison.best()
   present = comparison.present()
+  noun = words.noun(workbench.batch)
 
   <svg
     class="ways-chart"
     viewBox="0 0 520 244"
     role="img"
-    aria-label="Noise against extra lines, for each way"
+    aria-label="Noise against extra {noun}s, for each way"
   >
-    <Grid x={x} y={y} x_title="Extra lines →" y_title="↑ Noise at the line's end, in photons"/>
+    <Grid x={x} y={y} x_title="Extra {noun}s →" y_title="↑ Noise at the line's end, in photons"/>
     if comparison.ways.any(way => way.rank() < 0) {
       <text class="over" x="52" y="238">"× overloads a plate"</text>
     }
@@ -51,7 +53,7 @@ view Mark(way: Way, x: F64, y: F64, on.pick, ...g) {
     role="presentation"
     on.click={on.pick()}
     transform="translate({x} {y})"
-    data-tip={words.way_summary(way)}
+    data-tip={words.way_summary(way, workbench.batch)}
     ...
   >
     if way.rank() < 0 { <path d="M-3-3 3 3M-3 3 3-3"/> } else { <circle r="3.5"/> }
@@ -61,7 +63,7 @@ view Mark(way: Way, x: F64, y: F64, on.pick, ...g) {
 fn across(way: Way, x: Axis) -> F64 {
   match way.headroom {
     :overloaded(_) => overloaded_x
-    :fits(lines, _) => x.position(F64(lines))
+    :fits(batches, _) => x.position(F64(batches))
     :unlimited => x.to
   }
 }

@@ -3,6 +3,9 @@
 .spread .mounted { background: color-mix(in oklab, var(--line) 22%, var(--background)); color: var(--foreground); font-weight: 650; }
 .ways :global(tr:has(.now)) { --row-background: color-mix(in oklab, var(--line) 8%, var(--background)); }
 
+/* "Extra sets" takes two lines, since the narrowest panel has no width to spare. */
+.ways :global(thead th:nth-child(2) *) { white-space: normal; text-align: end; }
+
 /* In a narrower window the rows are cards, whose padding holds their labels. */
 @media (width > 48rem) {
   .tight :global(:is(th, td):not(:first-child)) { padding-inline-start: 6px; }

@@ -7,7 +7,7 @@ import ../workbench
 import ./words
 
 // `position` is that of the row's way in the list that the table was given.
-data Row { position: Size, spread: Text, lines: Int, limit: Text, noise: F64 }
+data Row { position: Size, spread: Text, extra: Int, limit: Text, noise: F64 }
 Row is fields.Fields
 
 pub view WaysTable(ways: [Way], on.pick: Way) {
@@ -15,9 +15,10 @@ pub view WaysTable(ways: [Way], on.pick: Way) {
   live is_tight = workbench.line.reach() == 6
   live padding = if @is_tight { 12 } else { 24 }
   live spread_width: data_table.Width = 24 + 29 * max(workbench.line.reach(), 5)
+  live extra_label = if workbench.counts_sets { "Extra sets" } else { "Extra" }
   live columns = [
     data_table.column("spread", "dB, warmest plate first", sortable: false, width: @spread_width),
-    data_table.column("lines", "Extra", width: 56 + @padding),
+    data_table.column("extra", @extra_label, width: 56 + @padding),
     data_table.column("limit", "Runs out first", sortable: false, cell_class: "wrap"),
     data_table.column("noise", "Noise", width: 68 + @padding),
     data_table.actions_column("Use", width: 44 + @padding),
@@ -25,7 +26,7 @@ pub view WaysTable(ways: [Way], on.pick: Way) {
   live rows = List.filled_by(ways.size, position => Row {
     position,
     spread: words.spread(ways[position].attenuation),
-    lines: ways[position].rank(),
+    extra: ways[position].rank(),
     limit: limit(ways[position]),
     noise: ways[position].noise,
   })
@@ -45,7 +46,7 @@ pub view WaysTable(ways: [Way], on.pick: Way) {
       way = ways.get(row.position) else return
       match field {
         "spread" => <Spread way={way}/>
-        "lines" => "{words.spare(way.headroom)}"
+        "extra" => "{words.spare(way.headroom)}"
         "limit" => <span class.danger={way.rank() < 0}>{row.limit}</span>
         "noise" => "{units.number(row.noise)}"
         else => if way.attenuation == workbench.line.attenuation() {

@@ -74,9 +74,10 @@ pub fn spare(room: Headroom) -> Text {
 
 pub fn spread(attenuation: [Decibels]) -> Text { attenuation.map(decibels).join(" / ") }
 
-pub fn way_summary(way: Way) -> Text {
-  lines = if way.rank() < 0 { "overloaded" } else { "{spare(way.headroom)} lines" }
-  "{spread(way.attenuation)} dB: {lines}, {units.number(way.noise)} photons"
+pub fn way_summary(way: Way, batch: Batch) -> Text {
+  unit = if batch == :set { sets_suffix(batch, way.rank()) } else { " lines" }
+  extra = if way.rank() < 0 { "overloaded" } else { "{spare(way.headroom)}{unit}" }
+  "{spread(way.attenuation)} dB: {extra}, {units.number(way.noise)} photons"
 }
 
 expect listed(["a"]) == "a" and listed(["a", "b", "c"]) == "a, b and c"

@@ -1,18 +1,26 @@
 // Moving a line's attenuators changes nothing but the heat of its signal.
 part of ways
 
-proof fn same_budgets(fridge: Fridge, moved: Fridge, kind: Size, attenuation: [Decibels]) {
+proof fn same_budgets(
+  fridge: Fridge,
+  moved: Fridge,
+  kind: Size,
+  batch: Batch,
+  attenuation: [Decibels],
+) {
   require only_attenuators_differ(fridge, moved, kind)
   require loads.of(fridge) returns _, loads.of(moved) returns _
   require signal.dissipate(fridge.lines[kind].power(), moved.lines[kind].attenuation()) returns _
   require attenuation == moved.lines[kind].attenuation()
 
   spec line = fridge.lines[kind]
+  spec in_batch = batch.lines_of(fridge.lines, kind)
   claim if with_signal(
-    without_signal(loads.of(fridge), kind, line.count),
+    without_signal(loads.of(fridge), kind, line.count, batch, in_batch),
     line,
+    in_batch,
     attenuation,
-  ) returns quick and extra_lines.budgets(loads.of(moved), :line(kind)) returns slow {
+  ) returns quick and extra_lines.budgets(loads.of(moved), batch) returns slow {
     quick == slow
   }
 
