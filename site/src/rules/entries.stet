@@ -1,5 +1,6 @@
 // Reads what's typed in each kind of field, or refuses it and says what would do. `previous` is the
 // value that the field was showing, which gives a bare number its scale.
+import big { Integer }
 import unicode
 import ./attenuators { Decibels, Rating }
 import ./names { Name }
@@ -8,6 +9,7 @@ import ./conductivity { Kelvin }
 import ./fridge { Capacity, Length, OtherLoad }
 import ./line { Count, InSet }
 import ./refusal { refuse }
+import ./sets { Sets }
 import ./signal { Dbm, Gigahertz }
 import ./units { Unit }
 
@@ -38,6 +40,11 @@ pub fn count(typed: Str) -> Count {
 
 pub fn in_set(typed: Str) -> InSet {
   InSet.of(typed.trim().to_int() else -1) else refuse("Enter a whole number from 0 to 1000.")
+}
+
+pub fn set_count(typed: Str) -> Sets {
+  number = Integer.parse_decimal(typed.trim(), max_digits: typed.size) else Integer.from_int(0)
+  Sets.of(number) else refuse("Enter a whole number from 1 up.")
 }
 
 // A blank field means that the line carries no signal.

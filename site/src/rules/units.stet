@@ -1,4 +1,5 @@
 // Quantities as people write them, such as "20 mK" and "19 µW".
+import big { Integer }
 import ./heat { Femtowatts }
 
 pub type Unit = kelvin | watts | millimeters | gigahertz | dbm | decibels
@@ -63,6 +64,14 @@ fn could_mark_thousands(text: Str) -> Bool {
 
 // Writes a heat to three figures.
 pub fn watts(amount: Femtowatts) -> Text { Unit.watts.exact(three_figures(heat.to_watts(amount))) }
+
+// The same for a heat that may be too large for Femtowatts, or even for a float.
+pub fn any_watts(femtowatts: Integer) -> Text {
+  if femtowatts.to_i128() is some(amount) { return watts(amount) }
+  digits = femtowatts.decimal()
+  leading = digits.first_bytes(4).to_int() else panic("these are digits")
+  "{number(F64.from_decimal(leading, -3))}e{digits.size - 16} W"
+}
 
 // Writes a number of any size to three figures.
 pub fn number(value: F64) -> Text {

@@ -54,3 +54,8 @@ test "a decimal comma reads as a point does, unless it could be marking thousand
   expect read_number("{sign}{whole},{fraction}{exponent}")
     == (if could_be_thousands { none } else { some(with_point) })
 }
+
+test "a heat of any size is written to three figures" {
+  expect any_watts(Integer.from_int(22_860_000_000)) == "22.9 µW"
+  expect any_watts(Integer.from_int(10).pow(400).mul_int(28_150)) == "2.82e389 W"
+}
