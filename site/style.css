@@ -50,6 +50,11 @@ h2, h3, p, label, .kinds strong, .toast { overflow-wrap: anywhere; }
   .workspace { grid-template-columns: minmax(0, 1fr); }
 }
 
+/* This lets all six tabs show on a phone. */
+@media (width < 26rem) {
+  [role="tablist"] { justify-content: space-between; gap: 0; }
+}
+
 /* A form is a run of records, each of which has its fields and then its buttons. */
 [role="tabpanel"] { padding: 0; }
 .form { display: grid; grid-template-columns: minmax(0, 1fr); gap: 0.8rem; }

@@ -100,6 +100,7 @@ test "every panel fits a phone, however crowded the refrigerator" {
     tab = open_with(fridge)
     tab.resize(360, 740)
     tab.click(counting)
+    expect not tab.overflows_horizontally(css("[role=tablist]"))
     for panel in ["Compare", "Plates", "Lines", "Sets", "Cables", "Materials"] {
       tab.click(css("[role=tab]", text: panel))
       expect not tab.overflows_horizontally(css("html"))

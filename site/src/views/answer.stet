@@ -32,9 +32,7 @@ pub view Answer() {
             "Count sets"
           </button>
         </div>
-        if workbench.counts_sets {
-          <small>"Each card gives extra lines of that kind alone."</small>
-        }
+        <small>"Each card gives extra lines of that kind alone."</small>
       </div>
       <Kinds/>
     </div>
