@@ -52,9 +52,13 @@ view Room(plate: Size, load: PlateLoad) {
   if budget.is_overloaded() {
     <span class="room badge danger">"Overloaded"</span>
   } else if workbench.answer is :fits(batches, plates) and plates.has(plate) {
-    <span class="room limit kind-{workbench.kind}" class.for-sets={workbench.counts_sets}>"Runs out after {words.whole(batches)}{words.sets_suffix(workbench.batch, batches)}"</span>
+    <span class="room limit kind-{workbench.kind}" class.for-sets={workbench.counts_sets}>
+      "Runs out after {words.whole(batches)}{words.sets_suffix(workbench.batch, batches)}"
+    </span>
   } else if budget.room() is some(batches) {
-    <span class="room">"Room for {words.whole(batches)}{words.sets_suffix(workbench.batch, batches)}"</span>
+    <span class="room">
+      "Room for {words.whole(batches)}{words.sets_suffix(workbench.batch, batches)}"
+    </span>
   }
 }
 

@@ -40,6 +40,8 @@ spec fn is_shifted(fridge: Fridge, moved: Fridge, kind: Size, plate: Int) -> Boo
       == before.shares.sum(share => share.heat)
         - line.count * (was.attenuators + was.leftover)
         + line.count * heat
+    and after.one_set
+      == before.one_set - line.in_set * (was.attenuators + was.leftover) + line.in_set * heat
 }
 
 proof fn load_shifts(fridge: Fridge, moved: Fridge, kind: Size, plate: Size) {
@@ -53,6 +55,7 @@ proof fn load_shifts(fridge: Fridge, moved: Fridge, kind: Size, plate: Size) {
 
   heat_shifts(fridge, moved, kind, kind, plate)
   sum_shifts(fridge.lines, moved.lines, before.one_line, after.one_line, kind)
+  set_shifts(fridge.lines, moved.lines, before.one_line, after.one_line, kind)
 }
 
 proof fn sum_shifts(
@@ -78,6 +81,32 @@ proof fn sum_shifts(
     kind,
     at => loads.times(moved[at].count, after[at]),
     at => loads.times(lines[at].count, before[at]),
+  )
+}
+
+proof fn set_shifts(
+  lines: [Line],
+  moved: [Line],
+  before: [LineHeat],
+  after: [LineHeat],
+  kind: Size,
+) {
+  require kind < lines.size,
+    moved.size == lines.size,
+    before.size == lines.size,
+    after.size == lines.size
+  require every at, line in lines {
+    moved[at].in_set == line.in_set and (at == kind or before[at] == after[at])
+  }
+
+  claim loads.from_set(moved, after) - lines[kind].in_set * loads.in_all(after[kind])
+    == loads.from_set(lines, before) - lines[kind].in_set * loads.in_all(before[kind])
+
+  sum_differs_at(
+    range_list(0, lines.size),
+    kind,
+    at => moved[at].in_set * loads.in_all(after[at]),
+    at => lines[at].in_set * loads.in_all(before[at]),
   )
 }
 
