@@ -51,6 +51,8 @@ proof fn load_shifts(fridge: Fridge, moved: Fridge, kind: Size, plate: Size) {
   claim is_shifted(fridge, moved, kind, plate)
 
   (before, after) = (loads.of(fridge)[plate], loads.of(moved)[plate])
+
+  // The other kinds bring what they did, so each sum differs in just one term.
   prove every at in 0..fridge.lines.size { at == kind or before.one_line[at] == after.one_line[at] }
 
   heat_shifts(fridge, moved, kind, kind, plate)
