@@ -1,10 +1,13 @@
 import test_tabs { BrowserTab, css, open_blank_tab, open_tab }
 import ../pages {
-  choose, enter, enter_set, example_before_sets, open_panel, open_text, shown_set, spares,
-  stored_fridge, verdict,
+  choose, enter, enter_set, example_before_sets, open_panel, open_text, open_with, shown_set,
+  spares, stored_fridge, verdict,
 }
+import ../rules/cable { Cable, Layer }
 import ../rules/example
 import ../rules/fridge { Fridge }
+import ../rules/helpers { table_of }
+import ../rules/line { Line }
 
 with test_tabs
 
@@ -127,4 +130,27 @@ test "the answer goes by heat alone, but no kind is fitted past 100,000 lines" {
   fit(tab, "99")
   expect stored_fridge(tab).lines.map(line => line.count) == [123, 16, 99_004, 4]
   expect verdict(tab) == "2,145 more sets fit" and tab.count(css(".problem")) == 0
+}
+
+// The thickest and shortest cable, of a table that's extended as far up as one can be.
+test "the most heat that can be entered is still counted, compared and refused" {
+  set_time_limit(120s)
+  var fridge = example.refrigerator()
+  fridge.top = 1000.0
+  fridge.plates[0].length = 10.0
+  fridge.materials[0].table = table_of([(0.0001, 5e4), (0.0002, 1e5)])
+  fridge.cables[0] = Cable {
+    name: "Bar",
+    strands: 100,
+    layers: [Layer { material: 0, diameter: 20.0 }],
+  }
+
+  fridge.lines =
+    List.filled(12, Line { ..fridge.lines[0], count: 100_000, in_set: 1000, signal: 40.0 })
+  tab = open_with(fridge)
+  tab.click("Count sets")
+  expect verdict(tab) == "0 more sets fit"
+    and tab.is_visible("None of these ways ends the overload.")
+  tab.click("Sets")
+  expect refusal_of(tab, "{Int.max_value()}").split_text("over its capacity").list().size == 6
 }
