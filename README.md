@@ -20,8 +20,8 @@ experimental, and has only been tried in Chromium.
   list is a table for a line through up to six plates. With more, or in a narrow window, it may be
   cards.
 - **Say what's in a set** under Sets: from 0 to 1,000 lines of each kind, such as all that one chip
-  needs. A set brings no heat until it's fitted. It's kept, undone, reset, downloaded and opened with
-  the rest. A removed kind leaves the set, and a copied kind starts at 0.
+  needs. A set brings no heat until it's fitted. It's kept, undone, reset, downloaded and opened
+  with the rest. A removed kind leaves the set, and a copied kind starts at 0.
 - **Count sets** with the switch beside the answer. The answer, each plate's room, the dashed parts,
   the table's last row and Compare are then for whole sets, even if the chosen kind has none in the
   set. Each kind's card is still for that kind alone, and still chooses whose attenuators you work
@@ -31,7 +31,8 @@ experimental, and has only been tried in Chromium.
   whichever way the switch stands. It's refused for the first of these that holds: the set is empty;
   some plates would be over their capacity, even if the set brings them nothing; or some kinds would
   have more than 100,000 lines. The reason names each such plate, with how far over it would be, or
-  each such kind. The answer goes by heat alone, so it may give more sets than can be fitted.
+  each such kind, and stays under the button until the number or the refrigerator changes. The
+  answer goes by heat alone, so it may give more sets than can be fitted. A double click fits once.
 - **Enter your own refrigerator** under Plates, Lines, Cables and Materials. A field takes a unit,
   as in `20 mK` or `19 uW`, and a conductivity table can be pasted from a spreadsheet.
 - **Each row of a table has two numbers,** parted by a tab, a semicolon, spaces or a comma. A row
@@ -47,9 +48,9 @@ experimental, and has only been tried in Chromium.
   that the numbers were taken as K and then W/m·K, whatever the heading says. It lasts 12 seconds,
   as a refusal's does, and a very long heading loses its middle. Blank lines get no notice. A line
   with only separators, such as `;;`, isn't blank, so it's quoted wherever it's skipped.
-- **What's refused changes no figure.** The reason shows under the field, and again in a notice when
-  you leave the field. A refused table's text stays with its material until you mend it, go back to
-  the last table or reload the page.
+- **What's refused changes no figure.** The reason shows under the field. Except for Fit sets, it's
+  given again in a notice when you leave the field. A refused table's text stays with its material
+  until you mend it, go back to the last table or reload the page.
 - **Add or remove a plate** under Plates. A new plate and the one below it each get half of the
   cable length that was there. If that was under 20 mm, the plate isn't added, and the page says
   why. A plate added below the last gets the same length as the last. Removing a plate adds its
@@ -75,22 +76,34 @@ isn't known is skipped.
 
 Every proof here is about calls that return, so none rules out a panic. No proof says what's drawn.
 
-**The number of extra lines is whole, and is set by the plate that runs out first.**
+**The number of extra lines or sets is whole, and is set by the plate that runs out first.**
 
 - Proved: a plate's load is its other load plus the heat of every fitted line, and each share of it
-  has just the heat of the source that it names. If the promised lines are fitted, or fewer, and the
-  loads are worked out again, no plate is over the capacity that was entered. One more overloads
-  just the plates that are named, and at least one is. If a plate is over already, the answer says
-  so instead. Past the 100,000 lines that can be entered, the same is proved of the present load
-  plus that many lines' heat.
-- Proved: the answer that's worked out for each way in Compare is the one that the refrigerator has
-  once that way is used.
+  has just the heat of the source that it names. What a set brings is the heat of all its lines. If
+  the promised lines or sets are fitted, or fewer, and the loads are worked out again, no plate is
+  over the capacity that was entered. One more overloads just the plates that are named, and at
+  least one is. If a plate is over already, the answer says so instead. Past the 100,000 lines that
+  can be entered, the same is proved of the present load plus the heat of that many lines or sets.
+- Proved: the answer that's worked out for each way in Compare, in lines or in sets, is the one that
+  the refrigerator has once that way is used.
 - The proofs stop at what one cable conducts, at what part of a signal each attenuator takes, and at
   turning dBm and watts into whole femtowatts. Those are only tested, by hand and against a plain
   model on varied refrigerators. That a signal's power is 10^(dBm/10) mW is tested at every
   hundredth of a dBm that can be entered, and at random levels between. It is proved that a signal's
   heat and its leftover add up to the power that went in. That the page asks about the right
-  refrigerator and kind of line is only tested.
+  refrigerator and kind of line, and counts sets just when they're chosen and the set isn't empty,
+  is only tested.
+
+**Fit sets adds whole sets or nothing, changes only the numbers fitted, and never overloads a
+plate.**
+
+- Proved: it either adds that many sets' lines to each kind and changes nothing else, or changes
+  nothing at all. After it has added them, and the loads are worked out again, no plate is over the
+  capacity that was entered. It's refused just if one of the three reasons holds. The reason that's
+  worked out is the first that holds, and has just the plates that would be over, each with how far,
+  or just the kinds that would have too many lines.
+- Only tested: reading the number, that the page shows that reason and how it's worded, and that one
+  Undo takes the sets back. These proofs stop where those above do.
 
 **Moving attenuators keeps their total decibels exactly the same.** Sizes are exact tenths of a
 decibel.
@@ -127,7 +140,8 @@ decibel.
 
 **A file is either refused, changing nothing, or opened with none of its keys passed over.** This is
 only tested, by misspelling each key of varied refrigerators and adding keys at every place in a
-file, and so is that what Download writes opens as the same refrigerator.
+file. So is that what Download writes opens as the same refrigerator, and that a file from before
+there were sets opens with an empty one.
 
 **Adding a plate changes no length from the top flange to a plate that was there, and removing it
 again leaves the refrigerator exactly as it was.** It's proved that a new plate cuts one length into
@@ -142,9 +156,10 @@ material is refused just if something uses it, and leaves every line with the sa
 layer with the same material. Removing an attenuator, a kind of line, a plate, a cable or a material
 is proved to take away the one that was asked for, and to leave the others in order and as they
 were, apart from the cable length of the plate below a removed one. It's also proved that a copy of
-a cable, a material or a kind of line is of the one that was asked for. Only tested: which tables
-and entries are refused, that the page says so, that a field takes just the number that was typed,
-and that each Remove button asks for the thing that it names.
+a cable, a material or a kind of line is of the one that was asked for, and that a copied kind has
+none fitted or in the set. Only tested: which tables and entries are refused, that the page says so,
+that a field takes just the number that was typed, and that each Remove button asks for the thing
+that it names.
 
 That plates get colder downward, and that no line needs a missing plate, cable or material, is
 checked at run time, at every change and whenever a file is opened. The noise, the reading of units
@@ -167,15 +182,16 @@ loads can be worked out by hand.
 - If there are more than 1,500 ways, the smallest attenuators stay put, and the page says so.
 - One line's heat is rounded to the nearest femtowatt, which only matters if the plate that runs out
   gets less than a picowatt or so from it. No real plate can take as little as a picowatt. A line
-  that fills a plate exactly still fits. There's no safety margin, and a plate's temperature doesn't
-  change with its load.
+  or a set that fills a plate exactly still fits. There's no safety margin, and a plate's
+  temperature doesn't change with its load.
 - There can be 10 plates, 12 kinds of line, and 12 attenuators on a line.
 
 ## The code
 
 site/src/rules/ has the physics and its claims, with no vars or views. Its proofs/ has the lemmas,
-and model.tests has the plain model. site/src/workbench.stet has the state, and site/src/views/
-draws it. The claims about the whole page are at the top of site/src/app.stet.
+and model.tests has the plain model. Lines and sets are counted by the same code, which calls one of
+either a batch. site/src/workbench.stet has the state, and site/src/views/ draws it. The claims
+about the whole page are at the top of site/src/app.stet.
 
 The page uses Stet's look, data tables, sortable board, code field, tabs, toasts, tooltips,
 shortcuts, file button and undo. It leaves these parts:
