@@ -10,6 +10,12 @@ experimental, and has only been tried in Chromium.
     stet test           # runs the tests, some of them in Chromium
     stet release        # writes the site to site/dist
 
+## A question for the owner
+
+**What should Spread evenly do when the decibels don't divide into whole tenths,** as with 70 dB on
+three plates? Three of 23.3 dB would lose 0.1 dB, and the total has to stay exactly the same. So it
+gives 23.4, 23.3 and 23.3 dB, and says that the sizes differ. It could refuse instead.
+
 ## Using it
 
 - **Choose a kind of line** at the top. The large number is how many more of that kind fit.
@@ -19,6 +25,15 @@ experimental, and has only been tried in Chromium.
   plots the ways of spreading them, as extra lines against thermal noise, and lists the best. The
   list is a table for a line through up to six plates. With more, or in a narrow window, it may be
   cards.
+- **Spread evenly,** under Lines, replaces the chosen kind's attenuators with one on each plate, from
+  the From plate down to the line's last, listed warmest first. Each has the line's decibels divided
+  by the number of those plates. If that isn't a whole number of tenths, the warmest few get 0.1 dB
+  more than the others, which keeps the total, and a notice says so. It's one change, or none if
+  they're just like that already, and it may overload a plate. It's refused, with a notice that says
+  why, if the kind has no attenuators, or if the size would be over 60 dB or under 0.1 dB.
+- **From plate** offers the plates that the chosen kind reaches. It starts at the warmest, and goes
+  back there when another kind is chosen, or the plates on offer change, even by a name. It stays
+  while you look at another tab of the panel, isn't saved or undone, and changes no figure.
 - **Say what's in a set** under Sets: from 0 to 1,000 lines of each kind, such as all that one chip
   needs. A set brings no heat until it's fitted. It's kept, undone, reset, downloaded and opened
   with the rest. A removed kind leaves the set, and a copied kind starts at 0.
@@ -119,6 +134,9 @@ decibel.
 - Only tested: those exceptions, that each field changes its own value and no other, that a drag
   asks for the right attenuator and plate, and that the comparison finds every way and picks the
   best.
+
+**Spread evenly changes nothing but the chosen kind's attenuators, and nothing at all when it's
+refused. It leaves just one of them on each of those plates, none on any other, and the same total.**
 
 **Conductivity is never extended beyond its table without a visible warning.**
 
