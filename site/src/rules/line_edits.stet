@@ -1,5 +1,5 @@
-// Adding and removing kinds of line, and their attenuators.
-import ./attenuators { Attenuator }
+// Adding and removing kinds of line, and adding, removing and replacing their attenuators.
+import ./attenuators { Attenuator, Decibels }
 import ./fridge { Fridge, max_lines }
 import ./line { Line, max_attenuators }
 import ./refusal { refuse }
@@ -44,4 +44,28 @@ pub fn remove_attenuator(edit line: Line, at: Size) {
   claim line.attenuators == (old line).attenuators.without(at)
 
   _ = line.attenuators.remove(at)
+}
+
+// Replaces a kind's attenuators with one on each plate, from `first` down to the line's last. The
+// total has to stay, so any tenths that the division leaves over go one each to the warmest.
+pub fn spread_evenly(edit fridge: Fridge, kind: Size, first: Size) {
+  require kind < fridge.lines.size and first < fridge.lines[kind].reach()
+
+  line = fridge.lines[kind]
+  if line.attenuators.is_empty() { refuse("{line.name} lines have no attenuators to spread.") }
+
+  tenths = attenuators.total(line.attenuators).units
+  plates = line.reach() - first
+  if tenths > 600 * plates {
+    refuse("That would need a size of over 60 dB. Choose a warmer From plate.")
+  }
+
+  if tenths < plates {
+    refuse("That would need a size of under 0.1 dB. Choose a colder From plate.")
+  }
+
+  fridge.lines[kind].attenuators = List.filled_by(plates, at => Attenuator {
+    decibels: Decibels.units(tenths / plates + (if at < tenths % plates { 1 } else { 0 })),
+    plate: first + at,
+  })
 }
