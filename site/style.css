@@ -69,6 +69,7 @@ h2, h3, p, label, .kinds strong, .toast { overflow-wrap: anywhere; }
 .fields { display: grid; grid-template-columns: repeat(auto-fit, minmax(6.5rem, 1fr)); align-items: end; gap: 0.4rem; }
 .wide-fields { grid-template-columns: repeat(auto-fit, minmax(13rem, 1fr)); }
 .fitting { grid-template-columns: 8rem auto 1fr; }
+.spreading { grid-template-columns: minmax(0, 14rem) auto; justify-content: start; }
 .fields .caption { padding-bottom: 0.45rem; }
 .problem { grid-column: 1 / -1; order: 1; color: var(--destructive); font-size: 0.85rem; }
 

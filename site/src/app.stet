@@ -25,9 +25,10 @@ claim never uses Table.above except [loads.of, ConductivityChart]
 
 // No button, choice or drag changes a line's decibels, but for those that add or remove an
 // attenuator or a kind of line, and those that bring in another refrigerator. What's typed in a
-// field is only tested.
+// field is only tested. Spread evenly replaces a line's attenuators, but has to keep their total.
 claim before workbench.commit(was, now) {
   keeps_attenuators(was.lines, now.lines)
+    or (line_edits.spread_evenly called and line_edits.keeps_totals(was.lines, now.lines))
     or line_edits.add_attenuator called
     or line_edits.remove_attenuator called
     or field.put_typed called

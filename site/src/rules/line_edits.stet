@@ -69,3 +69,10 @@ pub fn spread_evenly(edit fridge: Fridge, kind: Size, first: Size) {
     plate: first + at,
   })
 }
+
+pub spec fn keeps_totals(before: [Line], after: [Line]) -> Bool {
+  after.size == before.size and every kind in 0..before.size {
+    after[kind].attenuators.sum(part => part.decibels.units)
+      == before[kind].attenuators.sum(part => part.decibels.units)
+  }
+}

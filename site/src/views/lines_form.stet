@@ -7,6 +7,7 @@ import ../rules/line_edits
 import ../rules/units { Unit }
 import ../workbench
 import ./field { Choice, Field, RemoveButton, attempt }
+import ./spread_form { SpreadForm }
 import ./words
 
 fn duplicate(kind: Size) {
@@ -108,6 +109,7 @@ view Attenuators(kind: Size, line: Line) {
       <Icon name={icons.plus}/>"Add an attenuator"
     </button>
   </div>
+  <SpreadForm/>
   for at, attenuator in line.attenuators key at {
     name = "attenuator {at + 1}"
     <div class="record">
