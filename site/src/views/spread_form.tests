@@ -1,5 +1,6 @@
+import json
 import test_tabs { BrowserTab, css }
-import ../pages { choose, enter, mounted, open_panel, spares, stored_fridge, verdict }
+import ../pages { choose, enter, mounted, open_panel, open_text, spares, stored_fridge, verdict }
 import ../rules/attenuators { Attenuator, Decibels }
 import ../rules/example
 import ../rules/fridge { Fridge }
@@ -164,4 +165,32 @@ test "From plate stays through changes that leave the same plates on offer" {
   enter(tab, "Temperature of Still", "800")
   tab.click("Lines")
   expect shown_plate(tab) == "Still"
+}
+
+test "From plate goes back when another kind takes the place of the chosen one" {
+  var start = example.refrigerator()
+  start.lines[1].name = each("Flux", "Drive")
+  tab = open_panel(start, "Lines")
+  tab.type("From plate for Drive", "Still")
+  tab.click("Remove Drive")
+  expect shown_plate(tab) == "50 K plate"
+  tab.type("From plate for {start.lines[1].name}", "Still")
+  tab.click("Undo")
+  expect shown_plate(tab) == "50 K plate"
+
+  tab.type("From plate for Drive", "Still")
+  start.lines.reverse()
+  open_text(tab, json.encode(start))
+  expect verdict(tab) == "896 more DC bias lines fit" and shown_plate(tab) == "50 K plate"
+}
+
+test "From plate stays when some other kind comes or goes" {
+  tab = open_lines()
+  tab.click("Copy as a new kind")
+  choose(tab, "Drive")
+  tab.type("From plate for Drive", "Still")
+  for target in ["Undo", "Redo"] {
+    tab.click(target)
+    expect shown_plate(tab) == "Still"
+  }
 }
