@@ -57,11 +57,11 @@ pub fn spread_evenly(edit fridge: Fridge, kind: Size, first: Size) {
   tenths = attenuators.total(line.attenuators).units
   plates = line.reach() - first
   if tenths > 600 * plates {
-    refuse("That would need a size of over 60 dB. Choose a warmer From plate.")
+    refuse("Each attenuator would be over 60 dB, which is the largest size.")
   }
 
   if tenths < plates {
-    refuse("That would need a size of under 0.1 dB. Choose a colder From plate.")
+    refuse("Each attenuator would be under 0.1 dB, which is the smallest size.")
   }
 
   fridge.lines[kind].attenuators = List.filled_by(plates, at => Attenuator {

@@ -51,11 +51,11 @@ test "a total that doesn't divide is kept, and the warmest plates get the odd te
 
 test "a size that's out of range is refused, however narrowly" {
   expect spread_from(0, [60, 60, 60, 60, 60, 0.1]) fails Refusal {
-    reason: "That would need a size of over 60 dB. Choose a warmer From plate.",
+    reason: "Each attenuator would be over 60 dB, which is the largest size.",
   }
 
   expect spread_from(0, [0.4]) fails Refusal {
-    reason: "That would need a size of under 0.1 dB. Choose a colder From plate.",
+    reason: "Each attenuator would be under 0.1 dB, which is the smallest size.",
   }
 
   expect spread_from(0, []) fails Refusal { reason: "Drive lines have no attenuators to spread." }

@@ -86,7 +86,7 @@ test "70 dB is too much for one plate, but not for four" {
   before = stored_fridge(tab)
   spread_from(tab, "Drive", "Mixing chamber")
   expect stored_fridge(tab) == before
-  expect notices(tab) == "That would need a size of over 60 dB. Choose a warmer From plate."
+  expect notices(tab) == "Each attenuator would be over 60 dB, which is the largest size."
   spread_from(tab, "Drive", "4 K plate")
   expect stored_fridge(tab) == example_with(0, [17.5, 17.5, 17.5, 17.5])
   expect verdict(tab) == "394 more Drive lines fit"
