@@ -1,5 +1,5 @@
 import test_tabs { css, open_tab }
-import ./pages { choose, open_panel, open_with, verdict }
+import ./pages { choose, mounted, open_panel, open_with, verdict }
 import ./rules/attenuators { Attenuator, Decibels }
 import ./rules/example
 import ./rules/fridge { Fridge }
@@ -106,6 +106,17 @@ test "every panel fits a phone, however crowded the refrigerator" {
       expect not tab.overflows_horizontally(css("html"))
     }
   }
+}
+
+test "the most decibels that ten plates can take are spread and compared" {
+  set_time_limit(120s)
+  var fridge = crowded_fridge()
+  fridge.lines[0].attenuators = List.filled(12, Attenuator { decibels: 50, plate: 9 })
+  tab = open_panel(fridge, "Lines")
+  tab.click("Spread evenly")
+  expect mounted(tab) == List.filled(10, "60 dB")
+  tab.click("Compare")
+  expect tab.texts(css(".total")) == ["600 dB"]
 }
 
 test "nothing that's pressed or typed at random breaks the page" {

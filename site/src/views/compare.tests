@@ -166,3 +166,15 @@ test "with up to six plates, the ways are a table in any window over 768 pixels 
     }
   }
 }
+
+test "six plates that each have a fraction of a decibel still fit the narrowest table" {
+  set_time_limit(120s)
+  var fridge = example.refrigerator()
+  plate_edits.insert(edit fridge, 3)
+  fridge.lines[0].attenuators[0].decibels = 29
+  tab = open_with(fridge)
+  tab.resize(1056, 900)
+  for target in ["Lines", "Spread evenly", "Compare"] { tab.click(target) }
+  expect mounted(tab) == List.filled(6, "11.5 dB")
+  expect_table(tab)
+}
