@@ -46,10 +46,35 @@ pub fn remove_attenuator(edit line: Line, at: Size) {
   _ = line.attenuators.remove(at)
 }
 
-// Replaces a kind's attenuators with one on each plate, from `first` down to the line's last. The
-// total has to stay, so any tenths that the division leaves over go one each to the warmest.
+// Replaces a kind's attenuators with one on each plate, from `first` down to the line's last.
 pub fn spread_evenly(edit fridge: Fridge, kind: Size, first: Size) {
   require kind < fridge.lines.size and first < fridge.lines[kind].reach()
+
+  spec before = (old fridge).lines[kind]
+  spec whole = before.attenuators.sum(part => part.decibels.units)
+  spec span = before.cables.size - first
+  claim fails == (before.attenuators.is_empty() or whole > 600 * span or whole < span)
+  claim if fails { identical(fridge, old fridge) }
+  claim identical(fridge, Fridge { ..old fridge, lines: fridge.lines })
+  claim every at, line in old fridge.lines {
+    spec now = fridge.lines[at]
+    identical(now, if at == kind { Line { ..line, attenuators: now.attenuators } } else { line })
+  }
+
+  claim if succeeds {
+    spec after = fridge.lines[kind].attenuators
+    after.size == span and every at, part in after { part.plate == first + at }
+  }
+
+  // Each size is less than a tenth from the exact share, so it's that share if there's such a size.
+  claim if succeeds {
+    every part in fridge.lines[kind].attenuators {
+      whole - span < part.decibels.units * span < whole + span
+    }
+  }
+
+  // The harm is a signal that arrives stronger or weaker than it did.
+  claim keeps_totals(old fridge.lines, fridge.lines)
 
   line = fridge.lines[kind]
   if line.attenuators.is_empty() { refuse("{line.name} lines have no attenuators to spread.") }
@@ -64,10 +89,17 @@ pub fn spread_evenly(edit fridge: Fridge, kind: Size, first: Size) {
     refuse("Each attenuator would be under 0.1 dB, which is the smallest size.")
   }
 
-  fridge.lines[kind].attenuators = List.filled_by(plates, at => Attenuator {
-    decibels: Decibels.units(tenths / plates + (if at < tenths % plates { 1 } else { 0 })),
-    plate: first + at,
-  })
+  // The total has to stay, so the tenths that the division leaves over go one each to the warmest.
+  (share, odd) = (tenths / plates, tenths % plates)
+  var parts = List<Attenuator>()
+  for at in 0..plates {
+    invariant parts.sum(part => part.decibels.units) == share * at + min(at, odd)
+
+    size = if at < odd { share + 1 } else { share }
+    parts.push(Attenuator { decibels: Decibels.units(size), plate: first + at })
+  }
+
+  fridge.lines[kind].attenuators = parts
 }
 
 pub spec fn keeps_totals(before: [Line], after: [Line]) -> Bool {
