@@ -25,7 +25,7 @@ gives 23.4, 23.3 and 23.3 dB, and says that the sizes differ. It could refuse in
   plots the ways of spreading them, as extra lines against thermal noise, and lists the best. The
   list is a table for a line through up to six plates. With more, or in a narrow window, it may be
   cards.
-- **Spread evenly,** under Lines, replaces the chosen kind's attenuators with one on each plate, from
+- **Spread evenly,** under Lines, replaces the chosen kind's attenuators with one on each plate from
   the From plate down to the line's last, listed warmest first. Each has the line's decibels divided
   by the number of those plates. If that isn't a whole number of tenths, the warmest few get 0.1 dB
   more than the others, which keeps the total, and a notice says so. It's one change, or none if
@@ -33,7 +33,7 @@ gives 23.4, 23.3 and 23.3 dB, and says that the sizes differ. It could refuse in
   why, if the kind has no attenuators, or if the size would be over 60 dB or under 0.1 dB.
 - **From plate** offers the plates that the chosen kind reaches. It starts at the warmest, and goes
   back there when another kind is chosen, or the plates on offer change, even by a name. It stays
-  while you look at another tab of the panel, isn't saved or undone, and changes no figure.
+  while you look at Compare or another tab, isn't saved or undone, and changes no figure.
 - **Say what's in a set** under Sets: from 0 to 1,000 lines of each kind, such as all that one chip
   needs. A set brings no heat until it's fitted. It's kept, undone, reset, downloaded and opened
   with the rest. A removed kind leaves the set, and a copied kind starts at 0.
@@ -130,13 +130,21 @@ decibel.
   the decibels on the plates add up to the total in every way that's compared.
 - Proved for every handler on the page: none changes the attenuators that a line has, or their
   sizes, unless it adds or removes an attenuator or a kind of line, or is Open, Reset, Undo, Redo or
-  an entry in a text field. This rests on Stet's experimental model of a page.
-- Only tested: those exceptions, that each field changes its own value and no other, that a drag
+  an entry in a text field. Spread evenly changes them too, but keeps every line's total. This rests
+  on Stet's experimental model of a page.
+- Only tested: the other exceptions, that each field changes its own value and no other, that a drag
   asks for the right attenuator and plate, and that the comparison finds every way and picks the
   best.
 
 **Spread evenly changes nothing but the chosen kind's attenuators, and nothing at all when it's
-refused. It leaves just one of them on each of those plates, none on any other, and the same total.**
+refused. It leaves just one of them on each plate from the From plate down, and none on any other.**
+
+- Proved: all of that, for the kind and the plate that it's given. They're listed warmest first, and
+  have exactly the total that the line had. Each is less than 0.1 dB from the total divided by their
+  number, so they're all that size if it's a whole number of tenths. It's refused just if there are
+  no attenuators, or that size is over 60 dB or under 0.1 dB.
+- Only tested: that the button asks for the chosen kind and the plate that's shown, what From plate
+  offers and when it goes back, which plates get the odd tenths, the notices, and Undo.
 
 **Conductivity is never extended beyond its table without a visible warning.**
 
