@@ -89,36 +89,33 @@ isn't known is skipped.
 
 ## The rules, and how they're checked
 
-Every proof here is about calls that return, so none rules out a panic. No proof says what's drawn.
+Three things are only tested, under every rule below:
+
+- **The physics:** what one cable conducts, what part of a signal each attenuator takes, the noise,
+  and turning dBm and watts into whole femtowatts. These are tested by hand and against a plain
+  model on varied refrigerators. The proofs about heat start from those figures.
+- **The page:** all that it draws and says, how it reads what's typed, and that each button, field
+  or drag acts on the thing that it shows.
+- **That nothing crashes.** A proof says what's true once a calculation has finished.
 
 **The number of extra lines or sets is whole, and is set by the plate that runs out first.**
 
 - Proved: a plate's load is its other load plus the heat of every fitted line, and each share of it
-  has just the heat of the source that it names. What a set brings is the heat of all its lines. If
-  the promised lines or sets are fitted, or fewer, and the loads are worked out again, no plate is
-  over the capacity that was entered. One more overloads just the plates that are named, and at
-  least one is. If a plate is over already, the answer says so instead. Past the 100,000 lines that
-  can be entered, the same is proved of the present load plus the heat of that many lines or sets.
-- Proved: the answer that's worked out for each way in Compare, in lines or in sets, is the one that
-  the refrigerator has once that way is used.
-- The proofs stop at what one cable conducts, at what part of a signal each attenuator takes, and at
-  turning dBm and watts into whole femtowatts. Those are only tested, by hand and against a plain
-  model on varied refrigerators. That a signal's power is 10^(dBm/10) mW is tested at every
-  hundredth of a dBm that can be entered, and at random levels between. It is proved that a signal's
-  heat and its leftover add up to the power that went in. That the page asks about the right
-  refrigerator and kind of line, and counts sets just when they're chosen and the set isn't empty,
-  is only tested.
+  has just the heat of the source that it names. A set brings the heat of all its lines. A signal's
+  heat and its leftover add up to the power that went in.
+- Proved: with the promised lines or sets added, or fewer, no plate is over the capacity that was
+  entered. One more overloads at least one plate, and just those that are named. If a plate is over
+  already, the answer says so instead.
+- Proved: each way in Compare has the answer that the refrigerator will have once that way is used.
+- Only tested: that sets are counted just when they're chosen and the set isn't empty.
 
 **Fit sets adds whole sets or nothing, changes only the numbers fitted, and never overloads a
 plate.**
 
-- Proved: it either adds that many sets' lines to each kind and changes nothing else, or changes
-  nothing at all. After it has added them, and the loads are worked out again, no plate is over the
-  capacity that was entered. It's refused just if one of the three reasons holds. The reason that's
+- Proved: all of that. It's refused just for the three reasons under "Using it". The reason that's
   worked out is the first that holds, and has just the plates that would be over, each with how far,
   or just the kinds that would have too many lines.
-- Only tested: reading the number, that the page shows that reason and how it's worded, and that one
-  Undo takes the sets back. These proofs stop where those above do.
+- Only tested: that the page shows that reason, and that one Undo takes the sets back.
 
 **Moving attenuators keeps their total decibels exactly the same.** Sizes are exact tenths of a
 decibel.
@@ -128,13 +125,12 @@ decibel.
   plate that was asked for, or to the new last plate of a line that's cut short, or to the neighbor
   of a plate that's removed, and otherwise stays on its plate. Each one counts on its own plate, and
   the decibels on the plates add up to the total in every way that's compared.
-- Proved for every handler on the page: none changes the attenuators that a line has, or their
-  sizes, unless it adds or removes an attenuator or a kind of line, or is Open, Reset, Undo, Redo or
-  an entry in a text field. Spread evenly changes them too, but keeps every line's total. This rests
-  on Stet's experimental model of a page.
-- Only tested: the other exceptions, that each field changes its own value and no other, that a drag
-  asks for the right attenuator and plate, and that the comparison finds every way and picks the
-  best.
+- Proved: no other control changes which attenuators a line has, or their sizes, apart from adding
+  or removing an attenuator or a kind of line, Open, Reset, Undo, Redo and the text fields. Spread
+  evenly changes them too, but keeps every line's total. This rests on Stet's experimental model of
+  a page.
+- Only tested: what those exceptions do to the attenuators, and that Compare finds every way, up to
+  its limit of 1,500, and picks the best.
 
 **Spread evenly changes nothing but the chosen kind's attenuators, and nothing at all when it's
 refused. It leaves just one of them on each plate from the From plate down, and none on any other.**
@@ -143,26 +139,25 @@ refused. It leaves just one of them on each plate from the From plate down, and 
   have exactly the total that the line had. Each is less than 0.1 dB from the total divided by their
   number, so they're all that size if it's a whole number of tenths. It's refused just if there are
   no attenuators, or that size is over 60 dB or under 0.1 dB.
-- Only tested: that the button asks for the chosen kind and the plate that's shown, what From plate
-  offers and when it goes back, which plates get the odd tenths, the notices, and Undo.
+- Only tested: what From plate offers and when it goes back, which plates get the odd tenths, and
+  Undo.
 
 **Conductivity is never extended beyond its table without a visible warning.**
 
-- Proved: the list of warnings names a material and a plate if, and only if, some line's cable to
-  that plate has that material, and its table has no point as cold as the plate or none as warm as
-  what's above. That's the span over which the table is integrated. Any heat that's counted as
-  extended is on a plate that's warned of. The compiler checks that nothing but the loads and a
-  material's chart extends a table.
-- Only tested: that a table has just the rows that were pasted, and drawing the warnings. They show
-  under the answer, where they can't be dismissed, and beside each plate that they affect.
+- Proved: the list of warnings names a material and a plate just when some line's cable to that
+  plate has that material, and the table doesn't cover the temperatures at both of the cable's ends.
+  A table is only used between those two temperatures, and any heat that's counted as a guess is on
+  a plate that's warned of. Nothing but the loads and a material's chart extends a table.
+- Only tested: how much of a load is a guess, that a table has just the rows that were pasted, and
+  that the warnings show. They're under the answer, where they can't be dismissed, and beside each
+  plate that they affect.
 
 **No line of a pasted table, unless it's blank, is left out without the page saying so.**
 
-- Proved: when a table is taken, its points and the lines that are reported as skipped are together
-  at least as many as its lines that aren't blank. Each reported line is one of the table's, and
-  isn't blank. The editor asks for that notice if, and only if, a table is taken with a line
-  reported.
-- Only tested: that the right lines are reported, what the notice says, and that it shows and lasts.
+- Proved, by counting: the rows that are taken and the lines that are reported as skipped are
+  together at least as many as the lines that aren't blank. Each reported line is one of the
+  table's. A table that's taken asks for a notice just when a line is reported.
+- Only tested: that the right lines are reported, and that the notice quotes them and lasts.
 
 **A file is either refused, changing nothing, or opened with none of its keys passed over.** This is
 only tested, by misspelling each key of varied refrigerators and adding keys at every place in a
@@ -170,27 +165,29 @@ file. So is that what Download writes opens as the same refrigerator, and that a
 there were sets opens with an empty one.
 
 **Adding a plate changes no length from the top flange to a plate that was there, and removing it
-again leaves the refrigerator exactly as it was.** It's proved that a new plate cuts one length into
-halves, unless it's below the last, that every other length stays, and that a plate that's refused
-changes nothing. Given that two halves add up to the whole with no rounding, it's proved that the
-new plate can be removed, and that this gives back the same refrigerator. That fact about halves is
-only tested, and so is that a plate is added whenever there's room for it.
+again leaves the refrigerator exactly as it was.**
 
-**An edit changes only what it's about.** It's proved that a refused table or entry saves nothing,
-and that a table that's taken changes only its own material. It's proved that removing a cable or a
-material is refused just if something uses it, and leaves every line with the same cables, or every
-layer with the same material. Removing an attenuator, a kind of line, a plate, a cable or a material
-is proved to take away the one that was asked for, and to leave the others in order and as they
-were, apart from the cable length of the plate below a removed one. It's also proved that a copy of
-a cable, a material or a kind of line is of the one that was asked for, and that a copied kind has
-none fitted or in the set. Only tested: which tables and entries are refused, that the page says so,
-that a field takes just the number that was typed, and that each Remove button asks for the thing
-that it names.
+- Proved: a new plate cuts one length into halves, unless it's below the last, and every other
+  length stays. A plate that's refused changes nothing. Removing the new plate gives back the same
+  refrigerator, provided that the two halves add up to the whole with no rounding.
+- Only tested: that the halves do add up, and that a plate is added whenever there's room for it.
+
+**An edit changes only what it's about.** Only part of this is proved.
+
+- Proved: a refused table or entry saves nothing, and a table that's taken changes only its own
+  material.
+- Proved: removing an attenuator, a kind of line, a plate, a cable or a material takes away the one
+  that was asked for. The others in that list stay in order and as they were, but for the cable
+  length of the plate below a removed one. Removing a cable or a material is refused just if
+  something uses it, and never gives a line another cable or a layer another material.
+- Proved: a copy of a cable, a material or a kind of line is of the one that was asked for, and a
+  copied kind has none fitted or in the set.
+- Only tested: that the rest of the refrigerator stays as it was when a plate, a cable or a material
+  is removed, or a kind is copied. So is the length that a removed plate hands to the one below,
+  that each field or choice changes just its own value, and which tables and entries are refused.
 
 That plates get colder downward, and that no line needs a missing plate, cable or material, is
-checked at run time, at every change and whenever a file is opened. The noise, the reading of units
-and tables, and all that the page draws are only tested, mostly against a small refrigerator whose
-loads can be worked out by hand.
+checked at run time, at every change and whenever a file is opened.
 
 ## What the brief left open
 
