@@ -71,3 +71,64 @@ README.md names each of these, so none is counted as a bug, but each could hurt 
   doesn't outlast the page. Open replaces the work in the same way.
 - **An uneven spread has two sizes,** as 23.4, 23.3 and 23.3 dB for 70 dB on three plates, where the
   ticket asks for one. A notice says so, and README.md already asks the owner about it.
+
+## 2027-01-09, of 9c80cfd
+
+A second look at the same code, so the three bugs above are still open. I drove the released site in
+Chromium, where the first review didn't go. On 300 random refrigerators, opened as files, a model of
+my own agreed with the answer for lines or sets, the ledger, the share that's a guess, all 3,917 of
+Compare's ways with their noise, and the best ways. Use gave the way that it named, however the list
+was sorted. I also tried drags by mouse and by finger, a double tap, Ctrl+Z in and out of fields,
+1,005 changes and then Undo, 18 odd tables, other encodings of a file, saved work that can't be read,
+a slow load, six notices at once, and answers near 10¹⁸. None of that broke a proved rule.
+
+### Bugs, worst first
+
+Each starts from the example.
+
+**4. Ctrl+Z in a field can give one kind of line another kind's old number, and save it.**
+
+- Input: under Lines, choose Flux, type `24` over its Number fitted, and press Enter. Choose Drive,
+  which also has 24. Click in its Number fitted or its Signal, press Ctrl+Z, and click Compare.
+- Right answer: Flux goes back to 16, or nothing changes. Drive was never edited, so it keeps 24.
+- What it did: Drive had **16** fitted and Flux kept 24, also after a reload. The answer rose from 42
+  to **50**, with no notice. Readout's old number got into DC bias in the same way. It didn't happen
+  when the two kinds' numbers differed.
+
+**5. An attenuator that's dropped on the lower half of a plate goes to the next colder plate.**
+
+- Input: drag Drive's 20 dB from the 4 K plate to Still, the gold bar marked 900 mK. Let go with the
+  pointer on that bar, two pixels or more below its middle.
+- Right answer: it's on Still, which is then 1.85 mW over. README.md says to drag an attenuator "to
+  another plate", and the upper half of the same bar does that.
+- What it did: it went to Cold plate, and the page said that Cold plate was 7.37 mW over. Only the
+  gap that opens during the drag shows this coming. Every plate but the last does it with a mouse,
+  and Still did it with a finger too. A drop there on the 50 K plate leaves the 20 dB where it was.
+  Pressing the handle and then clicking the middle of a bar moves nothing.
+
+**6. A click on Spread evenly can be lost after a good entry too.** This is like bug 3, but nothing
+is refused, so a cure for that one may miss it.
+
+- Input: in a window of 1280 by 800, under Lines, type `Qubit drive, XY control` over Drive's Name.
+  Without pressing Enter, click the middle of Spread evenly.
+- Right answer: the new name, and five attenuators of 12 dB.
+- What it did: the four attenuators stayed, with no notice, and the button had moved down by 28
+  pixels. It's the same at 1366 by 768 and at 768 by 1024.
+
+**7. Two refusals say what isn't so.** Neither changes a figure.
+
+- Input: Download, save the file as UTF-16, and Open it. Or save it as Latin-1, with a plate named
+  `Stíll`. It should open, or be refused for its encoding. The page said that it "must be JSON, but
+  is empty", which tells someone that their work is gone when it's all there.
+- Input: under Lines, enter `99` as the size of Drive's first attenuator, and choose Flux. The
+  refusal should go, since it was Drive's. "“99” wasn't used" stayed, under Flux's first attenuator.
+
+### For the owner to decide
+
+Both follow from the way that README.md says a row is parted, but each gives a wrong table.
+
+- **One column with decimal commas is taken as a whole table, with no notice.** The temperatures
+  `1,5`, `4,2` and `77,4`, pasted alone, become 5, 2 and 4 W/m·K at 1, 4 and 77 K.
+- **Columns for two materials are merged, if each row has a figure in just one of them.** With tabs
+  between the cells, a row of `4`, an empty cell and copper's `630` went into steel's table. With no
+  heading, there's no notice.
