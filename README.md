@@ -66,6 +66,9 @@ gives 23.4, 23.3 and 23.3 dB, and says that the sizes differ. It could refuse in
 - **What's refused changes no figure.** The reason shows under the field. Except for Fit sets, it's
   given again in a notice when you leave the field. A refused table's text stays with its material
   until you mend it, go back to the last table or reload the page.
+- **Ctrl+Z in a field undoes typing.** Those steps are dropped once the field may be showing another
+  thing: when another is chosen, something is added, removed or spread, or after Undo, Redo, Open or
+  Reset. The reason under a field goes then too.
 - **Add or remove a plate** under Plates. A new plate and the one below it each get half of the
   cable length that was there. If that was under 20 mm, the plate isn't added, and the page says
   why. A plate added below the last gets the same length as the last. Removing a plate adds its

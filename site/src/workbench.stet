@@ -11,9 +11,14 @@ import ./rules/sets
 
 var history = undo.History<Fridge>.new()
 
-// Undo would erase another tab's work, so a change from outside ends the history.
-live saved =
-  storage.slot("refrigerator", example.refrigerator(), on.outside_change: @history.clear())
+live saved = storage.slot("refrigerator", example.refrigerator(), on.outside_change: follow_other_tab())
+
+// What this tab had, to compare with what another one saves.
+var last_seen = @saved.value
+
+// Things are known by their positions. This goes up whenever a position may have come to hold
+// another thing, so that what was typed for the last one can be dropped.
+pub var arrangement = 0
 
 var chosen_kind: Size = 0
 pub var wants_sets = false
@@ -43,6 +48,9 @@ pub live can_redo = @history.can_redo()
 pub fn choose(position: Size) { @chosen_kind = position }
 pub fn count_sets(is_wanted: Bool) { @wants_sets = is_wanted }
 
+// An addition or a removal is noticed here. A change that replaces things has to call this.
+pub fn note_rearranged() { @arrangement += 1 }
+
 // Makes a change, saves it, and lets it be undone. One that fails leaves everything as it was.
 pub fn change<E>(make_change: fn(edit Fridge) fails E) fails E {
   claim if fails { commit never called } except [make_change]
@@ -56,15 +64,33 @@ pub fn change<E>(make_change: fn(edit Fridge) fails E) fails E {
 fn commit(present: Fridge, changed: Fridge) {
   if changed == present { return }
   @history.record(present)
-  @saved.set(changed)
+  if changed.labels().size != present.labels().size { note_rearranged() }
+  save(changed)
+}
+
+fn save(fridge: Fridge) {
+  @last_seen = fridge
+  @saved.set(fridge)
+}
+
+// Undo would erase the other tab's work, so the history ends.
+fn follow_other_tab() {
+  @history.clear()
+  if @fridge.labels() != @last_seen.labels() { note_rearranged() }
+  @last_seen = @fridge
 }
 
 pub fn undo() {
   var earlier = copy @fridge
-  if @history.undo(edit earlier) { @saved.set(earlier) }
+  if @history.undo(edit earlier) { restore(earlier) }
 }
 
 pub fn redo() {
   var later = copy @fridge
-  if @history.redo(edit later) { @saved.set(later) }
+  if @history.redo(edit later) { restore(later) }
+}
+
+fn restore(fridge: Fridge) {
+  note_rearranged()
+  save(fridge)
 }

@@ -31,8 +31,8 @@ pub view CablesForm() {
       on.duplicate={duplicate(at)}
       on.remove={attempt(fridge => cable_edits.remove_cable(edit fridge, at))}
     />
-    <Basics at={at} cable={cable}/>
-    <div class="cutaway">
+    <Basics key={at} at={at} cable={cable}/>
+    <div key={at} class="cutaway">
       <CrossSection cable={cable}/>
       <div class="form">
         for layer in 0..cable.layers.size { <LayerFields at={at} cable={cable} layer={layer}/> }

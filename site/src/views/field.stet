@@ -8,6 +8,9 @@ import ../workbench
 // `enter` puts what was typed in the refrigerator. If it refuses, the field goes back to `text` and
 // says why, so the figures on the page are always those of the values that it shows. A screen
 // reader hears `label` with `of`, as in "Temperature of Still".
+//
+// The browser's undo steps last as long as the <input>, and mustn't outlast the thing that they were
+// typed for. So a form that shows whichever thing is chosen gives its fields that choice as a key.
 pub view Field(
   label: Str,
   of: Str,
@@ -18,7 +21,7 @@ pub view Field(
   var problem: Text? = none
 
   task forget_problem {
-    restart on text, of
+    restart on text, of, workbench.arrangement
 
     @problem = none
   }
@@ -33,6 +36,7 @@ pub view Field(
   <label>
     <small>{label}</small>
     <input
+      key={workbench.arrangement}
       aria-label="{label} of {of}"
       autocomplete="off"
       spellcheck="false"

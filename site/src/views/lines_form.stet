@@ -30,12 +30,12 @@ pub view LinesForm() {
         on.remove={attempt(fridge => line_edits.remove(edit fridge, kind))}
       />
     </div>
-    <Basics kind={kind} line={line}/>
+    <Basics key={kind} kind={kind} line={line}/>
     <p class="muted">
       "The signal is one line's average power at the top flange. Whatever gets past the attenuators heats the last plate. The frequency only sets the noise."
     </p>
     <Route kind={kind} line={line}/>
-    <Attenuators kind={kind} line={line}/>
+    <Attenuators key={kind} kind={kind} line={line}/>
   </div>
 }
 

@@ -49,6 +49,7 @@ pub view MaterialsForm() {
     <div class="columns">
       <div class="form about">
         <Field
+          key={at}
           label="Name"
           of={material.name}
           text={material.name}
@@ -62,7 +63,7 @@ pub view MaterialsForm() {
         </p>
       </div>
       <TableEditor
-        key={(at, workbench.fridge.materials.size, table_text.write(material.table))}
+        key={(at, workbench.arrangement, table_text.write(material.table))}
         at={at}
         material={material}
       />

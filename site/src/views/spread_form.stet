@@ -39,6 +39,7 @@ fn spread() {
     return
   }
 
+  workbench.note_rearranged()
   parts = workbench.line.attenuators
   if parts.any(part => part.decibels != parts[0].decibels) {
     notify(

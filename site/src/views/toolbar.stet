@@ -46,6 +46,7 @@ action open_file(file: File) {
 fn start_from(other: Fridge, news: Str) {
   if other == workbench.fridge { return toasts.show("That's what you have already.") }
   workbench.change(fridge => swap_in(edit fridge, other))
+  workbench.note_rearranged()
   toasts.show("{news} Undo brings back what you had.")
 }
 
