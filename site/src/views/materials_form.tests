@@ -2,6 +2,7 @@ import test_tabs { BrowserTab, css, wait }
 import ../pages { enter, open_panel, spares }
 import ../rules/example
 import ../rules/helpers { small_fridge }
+import ../rules/table_text
 
 with test_tabs
 
@@ -123,6 +124,26 @@ test "a refused table is forgotten once it's mended or given up" {
   }
 
   expect tab.value("Table of Alloy") == "1         1\n100       100" and tab.is_disabled("Undo")
+}
+
+const low_rows = "0.01 0.000008\n4 0.0027\n300 0.153"
+
+fn example_rows() -> Text { table_text.write(example.refrigerator().materials[0].table) }
+
+test "going back to the last table doesn't take one whose heading has been deleted" {
+  tab = open_panel(example.refrigerator(), "Materials")
+  use_table(tab, "Stainless steel", "K W/cm K\n{low_rows}")
+  for key in ["ctrl+home", "shift+down", "delete"] { tab.press_in("Table of Stainless steel", key) }
+  expect tab.value("Table of Stainless steel") == low_rows
+  tab.click("Go back to the last table")
+  expect tab.count(css(".problem")) == 0 and tab.is_disabled("Undo")
+  for _ in 0..2 {
+    expect tab.value("Table of Stainless steel") == example_rows()
+    expect spares(tab) == "+42 +59 +925 +896"
+      and tab.has_text(css(".extensions"), "Stainless steel")
+    tab.reload()
+    tab.click("Materials")
+  }
 }
 
 const steel_rows = "0.01 0.001\n4 0.27\n300 15.3"
