@@ -1,5 +1,5 @@
 import test_tabs { BrowserTab, css, wait }
-import ../pages { enter, open_panel, spares }
+import ../pages { enter, open_panel, spares, stored_fridge }
 import ../rules/example
 import ../rules/helpers { small_fridge }
 import ../rules/table_text
@@ -144,6 +144,60 @@ test "going back to the last table doesn't take one whose heading has been delet
     tab.reload()
     tab.click("Materials")
   }
+}
+
+// Opens the editor with a refusal under it, and `text` typed since.
+fn open_refused_and_edited(text: Str) -> BrowserTab {
+  tab = open_panel(example.refrigerator(), "Materials")
+  use_table(tab, "Stainless steel", "1 1\n2")
+  tab.click("Dismiss")
+  tab.type("Table of Stainless steel", text)
+  tab
+}
+
+// Escape lets Tab leave the editor.
+fn tab_out(tab: BrowserTab, stops: Int) {
+  tab.press("escape")
+  for _ in 0..stops { tab.press("tab") }
+}
+
+// The harm is that text which was given up is saved, at once or later.
+test "going back saves nothing and says nothing, whatever the text and however it's pressed" {
+  set_time_limit(3m)
+  tab = open_refused_and_edited(each(low_rows, "T k\n{low_rows}", "1 1\n3", ""))
+  match each("mouse", "finger", "keys") {
+    "mouse" => tab.click("Go back to the last table")
+    "finger" => tab.tap("Go back to the last table")
+    else => {
+      tab_out(tab, 2)
+      tab.press("enter")
+    }
+  }
+
+  expect tab.value("Table of Stainless steel") == example_rows()
+  tab.press_in("Table of Stainless steel", "ctrl+z")
+  for panel in ["Plates", "Materials"] { tab.click(panel) }
+  expect tab.value("Table of Stainless steel") == example_rows()
+  expect tab.count(css(".problem, .toast")) == 0
+  expect stored_fridge(tab) == example.refrigerator() and tab.is_disabled("Undo")
+}
+
+test "a mended table is taken as one change, by its button or by leaving for anywhere else" {
+  set_time_limit(3m)
+  tab = open_refused_and_edited(low_rows)
+  (stops, target) =
+    (each(0, 1, 2), each("Use this table", "Name of Stainless steel", "Plates", css("h1")))
+  tab_out(tab, stops)
+  tab.click(target)
+  expect spares(tab).starts_with("+48 ") and tab.count(css(".problem, .toast")) == 0
+  tab.click("Undo")
+  expect stored_fridge(tab) == example.refrigerator() and tab.is_disabled("Undo")
+}
+
+test "a mended table is taken when Tab goes past its buttons" {
+  tab = open_refused_and_edited(low_rows)
+  tab_out(tab, 3)
+  expect spares(tab).starts_with("+48 ")
 }
 
 const steel_rows = "0.01 0.001\n4 0.27\n300 15.3"
