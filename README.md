@@ -66,6 +66,9 @@ gives 23.4, 23.3 and 23.3 dB, and says that the sizes differ. It could refuse in
 - **What's refused changes no figure.** The reason shows under the field. Except for Fit sets, it's
   given again in a notice when you leave the field. A refused table's text stays with its material
   until you mend it, go back to the last table or reload the page.
+- **A table is taken** when you press Use this table, or leave its editor. After a refusal, **Go
+  back to the last table** discards the editor's text, however it's been edited, and saves nothing.
+  While that button shows, the two buttons count as part of the editor, so Tab can reach them.
 - **Ctrl+Z in a field undoes typing.** Those steps are dropped once the field may be showing another
   thing: when another is chosen, something is added, removed or spread, or after Undo, Redo, Open or
   Reset. The reason under a field goes then too.

@@ -1,4 +1,5 @@
 // The materials' conductivity tables.
+import browser
 import extra/code_view
 import ../rules/cable { Material }
 import ../rules/cable_edits { has_new_table }
@@ -75,6 +76,11 @@ pub view MaterialsForm() {
 view TableEditor(at: Size, material: Material) {
   var draft = @refused.get(name_and_table(material))?.text else table_text.write(material.table)
   var problem: Text? = @refused.get(name_and_table(material))?.problem
+  live is_edited =
+    @draft != (@refused.get(name_and_table(material))?.text else table_text.write(material.table))
+
+  // Text that's replaced gets a new field, or Ctrl+Z would bring it back.
+  var replacements = 0
 
   task follow_rename {
     restart on material.name
@@ -119,23 +125,30 @@ view TableEditor(at: Size, material: Material) {
 
   fn show(points: Table) {
     @draft = table_text.write(points)
+    @replacements += 1
     set_problem(none)
   }
 
-  fn leave() {
+  fn finish() {
+    if not @is_edited { return }
     submit()
     if @problem is some(message) {
       notify("The table of {material.name} wasn't used. {message}")
     }
   }
 
-  <div class="form editor">
+  // While there's a way back, the buttons count as part of the editor, so that the text isn't taken
+  // on the way to them.
+  <div
+    class="form editor"
+    on.focusout={if @problem is none or not stays_in_editor(event.handle) { finish() }}
+  >
     <code_view.CodeField
+      key={@replacements}
       aria-label="Table of {material.name}"
       value={edit @draft}
-      on.change={leave()}
     />
-    <button class="small" disabled={@draft == table_text.write(material.table)} on.click={submit()}>
+    <button class="small" disabled={@draft == table_text.write(material.table)} on.click={finish()}>
       "Use this table"
     </button>
     if @problem is some(message) {
@@ -143,4 +156,9 @@ view TableEditor(at: Size, material: Material) {
       <button class="small" on.click={show(material.table)}>"Go back to the last table"</button>
     }
   </div>
+}
+
+fn stays_in_editor(focusout: EventHandle) -> Bool {
+  next = browser.event_of(focusout)?.as<browser.FocusEvent>()?.related_target?.as<browser.Element>()
+  next?.closest(".editor") is not none
 }

@@ -200,6 +200,14 @@ test "a mended table is taken when Tab goes past its buttons" {
   expect spares(tab).starts_with("+48 ")
 }
 
+test "a table is taken when an attenuator is dragged straight from its editor" {
+  tab = open_panel(example.refrigerator(), "Materials")
+  tab.type("Table of Stainless steel", low_rows)
+  tab.drag(css(".mounts[aria-label='4 K plate'] li"), css(".mounts[aria-label='50 K plate']"))
+  saved = stored_fridge(tab)
+  expect saved.materials[0].table.points.size == 3 and saved.lines[0].attenuators[0].plate == 0
+}
+
 const steel_rows = "0.01 0.001\n4 0.27\n300 15.3"
 
 // Each toast's text, without that of the button that dismisses it.
