@@ -1,5 +1,5 @@
-import test_tabs { BrowserTab, css, open_tab }
-import ../pages { choose, mounted, open_with, verdict }
+import test_tabs { BrowserTab, css, open_tab, wait }
+import ../pages { choose, mounted, open_with, spares, verdict }
 import ../rules/helpers { small_fridge }
 
 with test_tabs
@@ -66,4 +66,53 @@ test "a move changes only the chosen kind" {
   expect mounted(tab) == ["", "20 dB", "", "10 dB", ""]
   choose(tab, "Drive")
   expect mounted(tab) == ["", "20 dB", "", "10 dB 10 dB", "20 dB"]
+}
+
+type Carrier = mouse | finger | two_clicks
+
+// Takes the first attenuator on the plate `from` to a point of `target`.
+fn carry(tab: BrowserTab, by_what: Carrier, from: Str, target: Str, x: F64, y: F64) {
+  chip = css(".mounts[aria-label='{from}'] li:first-of-type")
+  match by_what {
+    :mouse => {
+      tab.hover(chip)
+      tab.pointer_down()
+      tab.point_at(chip, 50.0, 8.0)
+      tab.point_at(target, x, y)
+      tab.pointer_up()
+    }
+    :finger => {
+      tab.finger_down(chip, 50.0, 15.0)
+      wait(1s)
+      tab.finger_move(target, x, y)
+      tab.finger_up()
+    }
+    :two_clicks => {
+      tab.click(css(".mounts[aria-label='{from}'] li:first-of-type button"))
+
+      // This clicks whatever is at that point.
+      (box, page) = (tab.bounding_box(target), tab.bounding_box(css(".stack-panel")))
+      tab.point_at(css(".stack-panel"), box.x - page.x + x, box.y - page.y + y)
+      tab.pointer_down()
+      tab.pointer_up()
+    }
+  }
+}
+
+test "an attenuator that's let go anywhere down Still's bar is on Still" {
+  set_time_limit(2m)
+  tab = open_tab("/")
+  bar = css(".plate", text: "900 mK")
+  box = tab.bounding_box(bar)
+  y = each(box.height - 2.0, box.height / 2.0, 2.0)
+  carry(tab, each(Carrier.all), "4 K plate", bar, box.width / 2.0, y)
+  expect mounted(tab) == ["", "", "20 dB", "10 dB 10 dB", "20 dB"]
+  expect tab.texts(css(".verdict p")) == ["Still is already 1.85 mW over its capacity."]
+}
+
+test "an attenuator that's let go on the lower half of the top bar is on that plate" {
+  tab = open_tab("/")
+  carry(tab, :mouse, "4 K plate", css(".plate", text: "45 K"), 100.0, 13.0)
+  expect mounted(tab) == ["20 dB", "", "", "10 dB 10 dB", "20 dB"]
+  expect spares(tab) == "+42 +59 +942 +912"
 }
