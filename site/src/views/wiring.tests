@@ -1,5 +1,7 @@
 import test_tabs { BrowserTab, css, open_tab, wait }
-import ../pages { choose, mounted, open_with, spares, verdict }
+import ../pages { choose, mounted, open_with, spares, stored_fridge, verdict }
+import ../rules/attenuators { Attenuator }
+import ../rules/example
 import ../rules/helpers { small_fridge }
 
 with test_tabs
@@ -115,4 +117,42 @@ test "an attenuator that's let go on the lower half of the top bar is on that pl
   carry(tab, :mouse, "4 K plate", css(".plate", text: "45 K"), 100.0, 13.0)
   expect mounted(tab) == ["20 dB", "", "", "10 dB 10 dB", "20 dB"]
   expect spares(tab) == "+42 +59 +942 +912"
+}
+
+// The harm is heat that's counted on a plate which nobody chose. A tall pile makes its stage
+// taller, and mustn't move the plates about while one of it is carried.
+test "every corner of a bar, and of the wires above it, counts as that plate" {
+  set_time_limit(10m)
+  (width, kind, pile) = each((1280, 0, 1), (360, 3, 5))
+  by_what = each(Carrier.all)
+  var fridge = example.refrigerator()
+  fridge.lines[kind].attenuators = List.filled(pile, Attenuator { decibels: 3, plate: 1 })
+  tab = open_with(fridge)
+  tab.resize(width, 1800)
+  choose(tab, fridge.lines[kind].name)
+  for plate in [0, 2, 4] {
+    stage = ".stage:nth-of-type({plate + 2})"
+    (bar, wires) = (css("{stage} .plate"), css("{stage} .wiring"))
+    (low, high) = (tab.bounding_box(bar), tab.bounding_box(wires))
+    for (target, x, y) in [
+      (bar, 2.0, low.height - 2.0),
+      (bar, low.width - 2.0, low.height - 2.0),
+      (wires, 2.0, 2.0),
+      (wires, high.width - 2.0, 2.0),
+    ] {
+      carry(tab, by_what, "4 K plate", target, x, y)
+      var expected = copy fridge
+      expected.lines[kind].attenuators[0].plate = plate
+      expect stored_fridge(tab).lines == expected.lines
+      tab.click("Undo")
+    }
+  }
+}
+
+test "no attenuator goes below its line's last plate" {
+  var fridge = small_fridge()
+  fridge.lines[0] = fridge.lines[0].ending_at(1)
+  tab = open_with(fridge)
+  carry(tab, each(Carrier.all), "Middle", css(".plate", text: "500 mK"), 80.0, 8.0)
+  expect stored_fridge(tab) == fridge
 }
