@@ -21,10 +21,12 @@ gives 23.4, 23.3 and 23.3 dB, and says that the sizes differ. It could refuse in
 - **Choose a kind of line** at the top. The large number is how many more of that kind fit.
 - **Read the stack.** Each bar is a plate's capacity, filled by source. The dashed part is what the
   extra lines would take. The table at the foot of the page has the same heat in figures.
-- **Drag an attenuator** to another plate, or press its handle and use the arrow keys. **Compare**
-  plots the ways of spreading them, as extra lines against thermal noise, and lists the best. The
-  list is a table for a line through up to six plates. With more, or in a narrow window, it may be
-  cards.
+- **Drag an attenuator** to another plate, or press its handle and then click a plate or use the
+  arrow keys. All of a plate's gold bar, and the wires above it, counts as that plate. One that's
+  dragged below its line's last plate goes to that last plate, and a click down there moves nothing.
+- **Compare** plots the ways of spreading the attenuators, as extra lines against thermal noise, and
+  lists the best. The list is a table for a line through up to six plates. With more, or in a narrow
+  window, it may be cards.
 - **Spread evenly,** under Lines, replaces the chosen kind's attenuators with one on each plate from
   the From plate down to the line's last, listed warmest first. Each has the line's decibels divided
   by the number of those plates. If that isn't a whole number of tenths, the warmest few get 0.1 dB

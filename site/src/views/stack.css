@@ -7,7 +7,7 @@
 
 .stage { display: grid; grid-template-columns: minmax(0, 4fr) minmax(0, 7fr); gap: 0 1.1rem; }
 .top .segmented { justify-self: end; }
-.hardware { display: grid; grid-template-rows: 1fr auto; min-height: 5.9rem; }
+.hardware { --bar-height: 1.05rem; position: relative; display: grid; grid-template-rows: 1fr auto; min-height: 5.9rem; }
 
 .flange, .plate {
   position: relative;
@@ -29,7 +29,8 @@
   background: linear-gradient(90deg, #0005, #fff3 30%, #0000 55%, #0005), linear-gradient(#ffe9a8, #e2b04a 50%, #b37d22);
   box-shadow: 0 0.4rem 0.8rem -0.2rem #000a;
   color: #2b1c00;
-  line-height: 1.05rem;
+  line-height: var(--bar-height);
+  white-space: nowrap;
 }
 .plate.hot { background: linear-gradient(#ffc2ad, #ff6b4d); box-shadow: 0 0 1.4rem #ff5233; }
 

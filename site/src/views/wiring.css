@@ -19,7 +19,7 @@
   opacity: 0.6;
   transition: flex 0.25s, opacity 0.25s;
 }
-.bundle.chosen { flex: 1.6 0 4.6rem; container-type: normal; opacity: 1; }
+.bundle.chosen { position: static; flex: 1.6 0 4.6rem; container-type: normal; opacity: 1; }
 
 .strands {
   position: absolute;
@@ -39,9 +39,11 @@
 }
 @keyframes run-down { to { background-position-y: 4.85rem; } }
 
-/* The list fills its bundle, so that there's room to drop an attenuator on a plate that has none. */
+/* A drag goes to the nearest list, so each one reaches from the top of its wires to the foot of its
+   bar. Its height is for the attenuators that are mounted, so that no bar moves during a drag. */
 .bundle :global(.mounts) {
-  position: relative;
+  --chip-height: 2.125rem;
+  position: static;
   display: flex;
   flex: 1;
   flex-direction: column;
@@ -49,11 +51,21 @@
   align-items: center;
   justify-content: end;
   gap: 3px;
+  box-sizing: content-box;
   width: 100%;
-  margin: 0;
-  padding: 0;
+  min-height: calc(var(--mounted) * (var(--chip-height) + 3px) - 3px);
+  contain: size;
+  margin: -0.3rem 0 calc(-0.3rem - var(--bar-height));
+  padding: 0.3rem 0 calc(0.3rem + var(--bar-height));
 }
+
+/* A click goes to the list that it's on, so this spreads each one over all the wires and the bar. */
+.bundle :global(.mounts)::before { content: ""; position: absolute; inset: 0; z-index: 1; }
+
 .bundle :global(.mounts li) {
+  z-index: 2;
+  flex: 0 1 var(--chip-height);
+  min-height: 0;
   gap: 0;
   padding: 0 0.35rem 0 0;
   border: 1px solid var(--line);

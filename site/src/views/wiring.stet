@@ -40,7 +40,13 @@ pub view Wiring(plate: Size, board: sortable.board<Chip, Size>) {
         if plate < line.reach() {
           <Strands count={line.count}/>
           if kind == workbench.kind {
-            <sortable.Column board={board} index={plate} label={name} class="mounts">
+            <sortable.Column
+              board={board}
+              index={plate}
+              label={name}
+              class="mounts"
+              style.--mounted={chips_at(line, plate).size}
+            >
               view row(chip) { {chip.label()} }
             </sortable.Column>
           } else {

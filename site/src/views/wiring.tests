@@ -152,7 +152,17 @@ test "every corner of a bar, and of the wires above it, counts as that plate" {
 test "no attenuator goes below its line's last plate" {
   var fridge = small_fridge()
   fridge.lines[0] = fridge.lines[0].ending_at(1)
-  tab = open_with(fridge)
-  carry(tab, each(Carrier.all), "Middle", css(".plate", text: "500 mK"), 80.0, 8.0)
-  expect stored_fridge(tab) == fridge
+  fridge.lines[0].attenuators[0].plate = 0
+  (tab, by_what) = (open_with(fridge), each(Carrier.all))
+  carry(tab, by_what, "Upper", css(".plate", text: "500 mK"), 80.0, 8.0)
+  expect mounted(tab)
+    == (if by_what == :two_clicks { ["10 dB", "20 dB"] } else { ["", "10 dB 20 dB"] })
+}
+
+test "a tap on a handle, and another on the bar of a plate that has attenuators, moves it there" {
+  tab = open_tab("/")
+  tab.tap(css(".mounts[aria-label='4 K plate'] button"))
+  tab.finger_down(css(".mounts[aria-label='Cold plate']"), each(33.0, 90.0), 102.0)
+  tab.finger_up()
+  expect mounted(tab) == ["", "", "", "20 dB 10 dB 10 dB", "20 dB"]
 }
