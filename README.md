@@ -71,6 +71,8 @@ gives 23.4, 23.3 and 23.3 dB, and says that the sizes differ. It could refuse in
 - **A table is taken** when you press Use this table, or leave its editor. After a refusal, **Go
   back to the last table** discards the editor's text, however it's been edited, and saves nothing.
   While that button shows, the two buttons count as part of the editor, so Tab can reach them.
+- **A click on a button or a tab ends the entry that's being typed,** and then acts just as if Enter
+  had been pressed first. Go back to the last table is the one exception.
 - **Ctrl+Z in a field undoes typing.** Those steps are dropped once the field may be showing another
   thing: when another is chosen, something is added, removed or spread, or after Undo, Redo, Open or
   Reset. The reason under a field goes then too.

@@ -13,6 +13,7 @@ import ./views/field
 import ./views/ledger { Ledger }
 import ./views/method { Method }
 import ./views/panels { Panels }
+import ./views/presses
 import ./views/stack { Stack }
 import ./views/toolbar { Toolbar }
 import ./views/warnings { Warnings }
@@ -45,6 +46,8 @@ view Page() {
 
   <main
     on.keydown={if @keys.press(event, toolbar.commands) is some(step) { toolbar.take_step(step) }}
+    on.mousedown={presses.begin(event)}
+    on.mouseup={presses.end()}
   >
     <header class="masthead">
       <hgroup>

@@ -203,7 +203,8 @@ test "a mended table is taken when Tab goes past its buttons" {
 test "a table is taken when an attenuator is dragged straight from its editor" {
   tab = open_panel(example.refrigerator(), "Materials")
   tab.type("Table of Stainless steel", low_rows)
-  tab.drag(css(".mounts[aria-label='4 K plate'] li"), css(".mounts[aria-label='50 K plate']"))
+  part = each("li", "button")
+  tab.drag(css(".mounts[aria-label='4 K plate'] {part}"), css(".mounts[aria-label='50 K plate']"))
   saved = stored_fridge(tab)
   expect saved.materials[0].table.points.size == 3 and saved.lines[0].attenuators[0].plate == 0
 }
