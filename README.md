@@ -66,8 +66,12 @@ gives 23.4, 23.3 and 23.3 dB, and says that the sizes differ. It could refuse in
   as a refusal's does, and a very long heading loses its middle. Blank lines get no notice. A line
   with only separators, such as `;;`, isn't blank, so it's quoted wherever it's skipped.
 - **What's refused changes no figure.** The reason shows under the field. Except for Fit sets, it's
-  given again in a notice when you leave the field. A refused table's text stays with its material
-  until you mend it, go back to the last table or reload the page.
+  given again in a notice when you leave the field.
+- **A refused table's text and reason stay with their material,** through renaming, Undo and Redo,
+  until you mend it, go back to the last table or reload the page. After that they never return. A
+  material that's removed takes them with it, and Undo brings both back. After Reset, Open or
+  another tab's change, a material is the same one only if it has the same name and the same place
+  in the list, and the rest count as removed.
 - **A table is taken** when you press Use this table, or leave its editor. After a refusal, **Go
   back to the last table** discards the editor's text, however it's been edited, and saves nothing.
   While that button shows, the two buttons count as part of the editor, so Tab can reach them.

@@ -1,7 +1,8 @@
 // Whose a refused table's text is, as the materials change.
+import json
 import random
 import test_tabs { BrowserTab, css }
-import ./pages { enter, open_panel, spares }
+import ./pages { enter, open_panel, open_text, spares }
 import ./rules/example
 import ./rules/table_text
 
@@ -155,4 +156,46 @@ test "each material shows its own refused text or its table, through any run of 
   }
 
   for at in 0..model.materials.size { expect_editor(tab, model, at) }
+}
+
+test "after Open or another tab's change, text stays just with a material of its name and place" {
+  var other = example.refrigerator()
+  other.materials[0].table = other.materials[2].table
+  other.materials[1].name = "Brass"
+  other.materials.push(example.refrigerator().materials[1])
+  tab = open_panel(example.refrigerator(), "Materials")
+  for name in ["Stainless steel", "Cupronickel"] {
+    tab.type("The material to edit", name)
+    use_table(tab, bad_rows)
+  }
+
+  is_opened = each(true, false)
+  text = json.encode(other)
+  if is_opened { open_text(tab, text) } else { tab.store(:local, "refrigerator", text) }
+  expect refused_names(tab) == ["Stainless steel"]
+  if is_opened {
+    tab.click("Undo")
+    expect refused_names(tab) == ["Stainless steel", "Cupronickel"]
+  }
+
+  tab.reload()
+  tab.click("Materials")
+  expect refused_names(tab) == []
+}
+
+fn refused_names(tab: BrowserTab) -> List<Text> {
+  tab.texts(css(".shelf option")).filter(name => {
+    tab.type("The material to edit", name)
+    tab.count(css(".problem")) > 0
+  })
+}
+
+test "a refused table stays with its material while nothing can be saved" {
+  tab = open_panel(example.refrigerator(), "Materials")
+  tab.set_storage_full(true)
+  for _ in 0..2 { tab.click("Copy as a new material") }
+  use_table(tab, bad_rows)
+  tab.type("The material to edit", "Material 6")
+  tab.click("Remove Material 6")
+  expect refused_names(tab) == ["Material 7"]
 }

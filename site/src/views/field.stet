@@ -9,8 +9,9 @@ import ../workbench
 // says why, so the figures on the page are always those of the values that it shows. A screen
 // reader hears `label` with `of`, as in "Temperature of Still".
 //
-// The browser's undo steps last as long as the <input>, and mustn't outlast the thing that they were
-// typed for. So a form that shows whichever thing is chosen gives its fields that choice as a key.
+// The browser's undo steps last as long as the <input>, and mustn't outlast the thing that they
+// were typed for. So a form that shows whichever thing is chosen gives its fields that choice as a
+// key.
 pub view Field(
   label: Str,
   of: Str,

@@ -15,22 +15,24 @@ data RefusedTable { text: Text, problem: Text }
 
 var chosen: Size = 0
 
-// These outlast the editor. Each is kept under its material's name and table, since a removal or an
-// Undo changes the positions.
-var refused = Map<(Text, Text), RefusedTable>()
-
-fn name_and_table(material: Material) -> (Text, Text) {
-  (material.name, table_text.write(material.table))
-}
+// These outlast the editor, and aren't undone. Each is kept under its material's id.
+var refused = Map<Text, RefusedTable>()
 
 fn duplicate(at: Size) {
   workbench.change(fridge => cable_edits.duplicate_material(edit fridge, at))
+  workbench.note_material_added()
   @chosen = workbench.fridge.materials.size - 1
+}
+
+fn remove(at: Size) {
+  if attempt(fridge => cable_edits.remove_material(edit fridge, at)) {
+    workbench.note_material_removed(at)
+  }
 }
 
 pub view MaterialsForm() {
   at: Size = min(@chosen, workbench.fridge.materials.size - 1)
-  material = workbench.fridge.materials[at]
+  (id, material) = (workbench.material_ids[at], workbench.fridge.materials[at])
 
   <div class="form">
     <Shelf
@@ -39,7 +41,7 @@ pub view MaterialsForm() {
       chosen={at}
       on.choose={@chosen = value}
       on.duplicate={duplicate(at)}
-      on.remove={attempt(fridge => cable_edits.remove_material(edit fridge, at))}
+      on.remove={remove(at)}
     />
     <ConductivityChart
       material={material}
@@ -64,8 +66,9 @@ pub view MaterialsForm() {
         </p>
       </div>
       <TableEditor
-        key={(at, workbench.arrangement, table_text.write(material.table))}
+        key={(id, table_text.write(material.table))}
         at={at}
+        id={id}
         material={material}
       />
     </div>
@@ -73,29 +76,13 @@ pub view MaterialsForm() {
 }
 
 // Unlike a Field, this keeps text that it can't use, since a whole table is too much to type again.
-view TableEditor(at: Size, material: Material) {
-  var draft = @refused.get(name_and_table(material))?.text else table_text.write(material.table)
-  var problem: Text? = @refused.get(name_and_table(material))?.problem
-  live is_edited =
-    @draft != (@refused.get(name_and_table(material))?.text else table_text.write(material.table))
+view TableEditor(at: Size, id: Str, material: Material) {
+  live problem = @refused.get(id)?.problem
+  live last_read = @refused.get(id)?.text else table_text.write(material.table)
+  var draft = @last_read
 
   // Text that's replaced gets a new field, or Ctrl+Z would bring it back.
   var replacements = 0
-
-  task follow_rename {
-    restart on material.name
-
-    set_problem(@problem)
-  }
-
-  fn set_problem(message: Text?) {
-    @problem = message
-    if message is some(found) {
-      @refused[name_and_table(material)] = RefusedTable { text: @draft, problem: found }
-    } else {
-      _ = @refused.swap_remove(name_and_table(material))
-    }
-  }
 
   fn submit() {
     // A refused table changes nothing, and one that's taken changes only its own material's.
@@ -110,7 +97,11 @@ view TableEditor(at: Size, material: Material) {
     }
 
     reading = table_text.read(@draft) catch refusal {
-      set_problem("{refusal.reason} The figures still use the last table.")
+      @refused[id] = RefusedTable {
+        text: @draft,
+        problem: "{refusal.reason} The figures still use the last table.",
+      }
+
       return
     }
 
@@ -126,11 +117,11 @@ view TableEditor(at: Size, material: Material) {
   fn show(points: Table) {
     @draft = table_text.write(points)
     @replacements += 1
-    set_problem(none)
+    _ = @refused.swap_remove(id)
   }
 
   fn finish() {
-    if not @is_edited { return }
+    if @draft == @last_read { return }
     submit()
     if @problem is some(message) {
       notify("The table of {material.name} wasn't used. {message}")

@@ -44,9 +44,10 @@ action open_file(file: File) {
 }
 
 fn start_from(other: Fridge, news: Str) {
-  if other == workbench.fridge { return toasts.show("That's what you have already.") }
+  before = workbench.fridge
+  if other == before { return toasts.show("That's what you have already.") }
   workbench.change(fridge => swap_in(edit fridge, other))
-  workbench.note_rearranged()
+  workbench.note_replaced(before)
   toasts.show("{news} Undo brings back what you had.")
 }
 
