@@ -10,12 +10,6 @@ experimental, and has only been tried in Chromium.
     stet test           # runs the tests, some of them in Chromium
     stet release        # writes the site to site/dist
 
-## A question for the owner
-
-**What should Spread evenly do when the decibels don't divide into whole tenths,** as with 70 dB on
-three plates? Three of 23.3 dB would lose 0.1 dB, and the total has to stay exactly the same. So it
-gives 23.4, 23.3 and 23.3 dB, and says that the sizes differ. It could refuse instead.
-
 ## Using it
 
 - **Choose a kind of line** at the top. The large number is how many more of that kind fit.
@@ -57,6 +51,9 @@ gives 23.4, 23.3 and 23.3 dB, and says that the sizes differ. It could refuse in
   if commas do in every row, and is otherwise a decimal comma. A cell of `1,250` could be either of
   two numbers, so it's refused. A line that has a number in it, or two words that start with digits,
   is never skipped as a heading.
+- **Reading a table has two limits,** and neither gets a notice. A single column with decimal commas
+  reads as two columns, so `4,2` is 2 W/m·K at 4 K. Empty cells are passed over, so columns for two
+  materials can merge into one table, if each row has a figure in just one of them.
 - **Give a table in K and W/m·K,** since nothing is converted. Heading lines above its rows are
   skipped, but the table is refused if one has `cm`, `mW`, `µW` (with either mu) or `uW`, in those
   capitals, or has `mK` with no `W` earlier on that line, so `W/mK` passes. No list of units
