@@ -197,6 +197,18 @@ again leaves the refrigerator exactly as it was.**
   is removed, or a kind is copied. So is the length that a removed plate hands to the one below,
   that each field or choice changes just its own value, and which tables and entries are refused.
 
+**What's typed for one thing never ends up in another, and text that's given up is never saved.**
+This is only tested, by pressing the undo and redo keys after a field has come to show a look-alike
+of what it showed, and by giving up tables with the mouse, a finger and the keys.
+
+**A click acts on the button that was pressed, and a drop on the plate where it was let go.** This
+is only tested, by comparing clicks that end an entry with the same clicks after Enter, and by
+dropping on the corners of bars and wires.
+
+**A refused table's text stays with its material until it's mended or given up, and never returns
+afterward.** This is only tested, against a plain model on drawn runs of changes. The page's tests
+also check a claim that there are as many ids as materials.
+
 That plates get colder downward, and that no line needs a missing plate, cable or material, is
 checked at run time, at every change and whenever a file is opened.
 

@@ -171,3 +171,8 @@ test "every line is read as a point or reported, unless it's blank" (
     }
   }
 }
+
+test "one column with decimal commas reads as two, and empty cells are passed over" {
+  expect read("1,5\n4,2") == Reading { table: table_of([(1.0, 5.0), (4.0, 2.0)]), skipped: [] }
+  expect read("1\t5\t\n4\t\t630").table == table_of([(1.0, 5.0), (4.0, 630.0)])
+}

@@ -200,6 +200,16 @@ test "a mended table is taken when Tab goes past its buttons" {
   expect spares(tab).starts_with("+48 ")
 }
 
+test "the field that's clicked from the editor gets the focus, and Tab goes on from there" {
+  tab = open_panel(example.refrigerator(), "Materials")
+  tab.type("Table of Stainless steel", each(low_rows, "1 1\n2"))
+  tab.click("Name of Stainless steel")
+  expect tab.is_focused("Name of Stainless steel")
+  tab.type("Name of Stainless steel", "SS304")
+  tab.press("tab")
+  expect tab.is_focused("Table of SS304")
+}
+
 test "a table is taken when an attenuator is dragged straight from its editor" {
   tab = open_panel(example.refrigerator(), "Materials")
   tab.type("Table of Stainless steel", low_rows)
