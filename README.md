@@ -206,8 +206,8 @@ is only tested, by comparing clicks that end an entry with the same clicks after
 dropping on the corners of bars and wires.
 
 **A refused table's text stays with its material until it's mended or given up, and never returns
-afterward.** This is only tested, against a plain model on drawn runs of changes. The page's tests
-also check a claim that there are as many ids as materials.
+afterward.** This is only tested, against a plain model on drawn runs of changes. So is the
+claim that each material has an id, which its text is kept under.
 
 That plates get colder downward, and that no line needs a missing plate, cable or material, is
 checked at run time, at every change and whenever a file is opened.
