@@ -98,6 +98,14 @@ has no signal. A line's number in the set is its `in_set`, which is 0 if it's ab
 work from before there were sets open with an empty one. In what the browser has kept, a key that
 isn't known is skipped.
 
+## Known limits
+
+- A file in UTF-16 or Latin-1 is refused as empty.
+- Past 1,500 ways, Compare may say that none of its ways ends an overload, though moving an
+  attenuator that it left in place would.
+- Reset and Open ask no question, so a reload after either loses the earlier work.
+- A notice can outlast what it speaks of.
+
 ## The rules, and how they're checked
 
 Three things are only tested, under every rule below:
