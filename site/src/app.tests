@@ -1,5 +1,5 @@
 import test_tabs { css, open_tab }
-import ./pages { choose, mounted, open_panel, open_with, verdict }
+import ./pages { choose, mounted, open_panel, open_with, panels, show_panel, verdict }
 import ./rules/attenuators { Attenuator, Decibels }
 import ./rules/example
 import ./rules/fridge { Fridge }
@@ -93,6 +93,10 @@ fn crowded_fridge() -> Fridge {
   fridge
 }
 
+test "the tests' list of panels has all that the page has" {
+  expect open_tab("/").texts(css("[role=tab]")) == panels
+}
+
 test "every panel fits a phone, however crowded the refrigerator" {
   set_time_limit(120s)
   counting = each("Count lines", "Count sets")
@@ -101,8 +105,8 @@ test "every panel fits a phone, however crowded the refrigerator" {
     tab.resize(360, 740)
     tab.click(counting)
     expect not tab.overflows_horizontally(css("[role=tablist]"))
-    for panel in ["Compare", "Plates", "Lines", "Sets", "Cables", "Materials"] {
-      tab.click(css("[role=tab]", text: panel))
+    for panel in panels {
+      show_panel(tab, panel)
       expect not tab.overflows_horizontally(css("html"))
     }
   }
@@ -121,6 +125,5 @@ test "the most decibels that ten plates can take are spread and compared" {
 
 test "nothing that's pressed or typed at random breaks the page" {
   set_time_limit(180s)
-  open_panel(small_fridge(), each("Compare", "Plates", "Lines", "Sets", "Cables", "Materials"))
-    .run_random_steps(40)
+  open_panel(small_fridge(), each(panels)).run_random_steps(40)
 }

@@ -1,7 +1,6 @@
 // A click that's made straight from a field ends its entry, which may move things about the page.
-import json
-import test_tabs { BrowserTab, css, open_blank_tab }
-import ./pages { enter, mounted, open_panel, spares, stored_fridge }
+import test_tabs { BrowserTab, css }
+import ./pages { enter, mounted, open_panel, open_with, show_panel, spares, stored_fridge }
 import ./rules/example
 
 with test_tabs
@@ -81,11 +80,9 @@ fn entries() -> List<Entry> {
 
 // Opens a browser of its own, and leaves the entry's last text typed but not entered.
 fn open_typing(entry: Entry, browser: Str) -> BrowserTab {
-  tab = open_blank_tab(browser: browser)
-  tab.store(:local, "refrigerator", json.encode(example.refrigerator()))
+  tab = open_with(example.refrigerator(), browser: browser)
   tab.resize(1100, 1400)
-  tab.visit("/")
-  tab.click(css("[role=tab]", text: entry.panel))
+  show_panel(tab, entry.panel)
   for at, text in entry.texts {
     if at > 0 { tab.press("enter") }
     tab.type(entry.field, text)

@@ -1,7 +1,7 @@
 // These read the whole refrigerator back after each control is used, so that a change to anything
 // else shows too.
 import test_tabs { BrowserTab, css }
-import ./pages { choose, enter, open_panel, stored_fridge }
+import ./pages { choose, enter, open_panel, show_panel, stored_fridge }
 import ./rules/attenuators { Attenuator, Decibels }
 import ./rules/cable { Cable, Material }
 import ./rules/example
@@ -212,7 +212,7 @@ const text_fields: List<(Text, List<Text>)> = [
 
 // Goes from `panel` to another panel, or else to another of the things that it edits.
 fn leave(tab: BrowserTab, panel: Str, stays_in_panel: Bool) {
-  if not stays_in_panel { return tab.click(css("[role=tab]", text: "Compare")) }
+  if not stays_in_panel { return show_panel(tab, "Compare") }
   match panel {
     "Cables" => tab.type("The cable to edit", "Steel coax, 2.19 mm")
     "Materials" => tab.type("The material to edit", "PTFE")

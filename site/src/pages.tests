@@ -3,8 +3,11 @@ import json
 import test_tabs { BrowserTab, css, open_blank_tab }
 import ./rules/fridge { Fridge }
 
-pub fn open_with(fridge: Fridge) -> BrowserTab {
-  tab = open_blank_tab()
+pub const panels: List<Text> = ["Compare", "Plates", "Lines", "Sets", "Cables", "Materials"]
+
+// Tabs share what's saved, unless each is given a `browser` of its own.
+pub fn open_with(fridge: Fridge, browser: Str = "tab") -> BrowserTab {
+  tab = open_blank_tab(browser: browser)
   tab.store(:local, "refrigerator", json.encode(fridge))
   tab.visit("/")
   tab
@@ -28,10 +31,22 @@ pub fn enter(tab: BrowserTab, field: Str, text: Str) {
   tab.press("enter")
 }
 
+pub fn show_panel(tab: BrowserTab, panel: Str) { tab.click(css("[role=tab]", text: panel)) }
+
 pub fn open_panel(fridge: Fridge, panel: Str) -> BrowserTab {
   tab = open_with(fridge)
-  tab.click(css("[role=tab]", text: panel))
+  show_panel(tab, panel)
   tab
+}
+
+// Each notice's text, without that of the button that dismisses it.
+pub fn notices(tab: BrowserTab) -> List<Text> {
+  tab.texts(css(".toast")).map(text => text.replace(" ×", ""))
+}
+
+pub fn use_table(tab: BrowserTab, material: Str, text: Str) {
+  tab.type("Table of {material}", text)
+  tab.click("Use this table")
 }
 
 pub fn stored_fridge(tab: BrowserTab) -> Fridge {

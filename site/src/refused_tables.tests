@@ -2,7 +2,7 @@
 import json
 import random
 import test_tabs { BrowserTab, css }
-import ./pages { enter, open_panel, open_text, spares }
+import ./pages { enter, open_panel, open_text, spares, use_table }
 import ./rules/example
 import ./rules/table_text
 
@@ -10,11 +10,6 @@ with test_tabs
 
 const bad_rows = "1 1\n2"
 const good_rows = "0.01 0.001\n300 15"
-
-fn use_table(tab: BrowserTab, text: Str) {
-  tab.type(css(".editor textarea"), text)
-  tab.click("Use this table")
-}
 
 fn expect_refused_steel(tab: BrowserTab) {
   expect tab.value("Table of Stainless steel") == bad_rows and spares(tab) == "+42 +59 +925 +896"
@@ -32,16 +27,16 @@ test "a refused table stays when its material's new name is undone" {
 
 test "a refused table stays when the table before it is undone" {
   tab = open_panel(example.refrigerator(), "Materials")
-  for text in [good_rows, bad_rows] { use_table(tab, text) }
+  for text in [good_rows, bad_rows] { use_table(tab, "Stainless steel", text) }
   tab.click("Undo")
   expect_refused_steel(tab)
 }
 
 test "a table that was mended under a new name doesn't come back after Reset" {
   tab = open_panel(example.refrigerator(), "Materials")
-  use_table(tab, bad_rows)
+  use_table(tab, "Stainless steel", bad_rows)
   enter(tab, "Name of Stainless steel", "SS304")
-  use_table(tab, good_rows)
+  use_table(tab, "SS304", good_rows)
   tab.click("Reset")
   expect tab.value("Table of Stainless steel")
     == table_text.write(example.refrigerator().materials[0].table)
@@ -83,7 +78,7 @@ fn take_step(tab: BrowserTab, edit model: Model, step: Step, at: Size, number: I
   material = copy model.materials[at]
   match step {
     :refuse => {
-      use_table(tab, "1 1\n{number}")
+      use_table(tab, material.name, "1 1\n{number}")
       tab.click("Dismiss")
       model.refused[material.tag] = "1 1\n{number}"
     }
@@ -166,7 +161,7 @@ test "after Open or another tab's change, text stays just with a material of its
   tab = open_panel(example.refrigerator(), "Materials")
   for name in ["Stainless steel", "Cupronickel"] {
     tab.type("The material to edit", name)
-    use_table(tab, bad_rows)
+    use_table(tab, name, bad_rows)
   }
 
   is_opened = each(true, false)
@@ -194,7 +189,7 @@ test "a refused table stays with its material while nothing can be saved" {
   tab = open_panel(example.refrigerator(), "Materials")
   tab.set_storage_full(true)
   for _ in 0..2 { tab.click("Copy as a new material") }
-  use_table(tab, bad_rows)
+  use_table(tab, "Material 7", bad_rows)
   tab.type("The material to edit", "Material 6")
   tab.click("Remove Material 6")
   expect refused_names(tab) == ["Material 7"]

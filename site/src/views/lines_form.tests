@@ -1,9 +1,7 @@
-import json
 import test_tabs { css }
-import ../pages { choose, enter, mounted, open_panel, spares, verdict }
+import ../pages { choose, enter, mounted, open_panel, spares, stored_fridge, verdict }
 import ../rules/attenuators { Attenuator }
 import ../rules/example
-import ../rules/fridge { Fridge }
 import ../rules/helpers { small_fridge }
 import ../rules/line { Line }
 
@@ -107,8 +105,7 @@ test "the form changes only the chosen kind" {
     frequency: 2.0,
   }
 
-  saved = json.decode<Fridge>(tab.stored(:local, "refrigerator") else "")
-  expect saved.lines == [small_fridge().lines[0], pump]
+  expect stored_fridge(tab).lines == [small_fridge().lines[0], pump]
 }
 
 test "a size that's left half done survives a change of the last plate" {

@@ -1,15 +1,10 @@
 import test_tabs { BrowserTab, css, wait }
-import ../pages { enter, open_panel, spares, stored_fridge }
+import ../pages { enter, notices, open_panel, spares, stored_fridge, use_table }
 import ../rules/example
 import ../rules/helpers { small_fridge }
 import ../rules/table_text
 
 with test_tabs
-
-fn use_table(tab: BrowserTab, material: Str, text: Str) {
-  tab.type("Table of {material}", text)
-  tab.click("Use this table")
-}
 
 test "the chart draws the table, and dashes its extension" {
   tab = open_panel(small_fridge(), "Materials")
@@ -220,11 +215,6 @@ test "a table is taken when an attenuator is dragged straight from its editor" {
 }
 
 const steel_rows = "0.01 0.001\n4 0.27\n300 15.3"
-
-// Each toast's text, without that of the button that dismisses it.
-fn notices(tab: BrowserTab) -> List<Text> {
-  tab.texts(css(".toast")).map(text => text.replace(" ×", ""))
-}
 
 fn heading_notice(material: Str, skipped: Str) -> Text {
   "The table of {material} was used, skipping {skipped}. Its numbers were taken as K and then W/m·K, whatever the heading says."

@@ -1,6 +1,8 @@
 import json
 import test_tabs { BrowserTab, css }
-import ../pages { choose, enter, mounted, open_panel, open_text, spares, stored_fridge, verdict }
+import ../pages {
+  choose, enter, mounted, notices, open_panel, open_text, spares, stored_fridge, verdict,
+}
 import ../rules/attenuators { Attenuator, Decibels }
 import ../rules/example
 import ../rules/fridge { Fridge }
@@ -28,13 +30,10 @@ fn shown_plate(tab: BrowserTab) -> Text {
   offered_plates(tab)[tab.value(css(".spreading select")).to_int() else panic("none is chosen")]
 }
 
-// What the notices say, without their buttons.
-fn notices(tab: BrowserTab) -> Text { tab.texts(css(".toast")).join(" | ").replace(" ×", "") }
-
 test "Drive is spread from the 4 K plate as one change, and is compared like any other" {
   tab = open_lines()
   spread_from(tab, "Drive", "4 K plate")
-  expect stored_fridge(tab) == example_with(0, [15, 15, 15, 15]) and notices(tab) == ""
+  expect stored_fridge(tab) == example_with(0, [15, 15, 15, 15]) and notices(tab) == []
   expect mounted(tab) == ["", "15 dB", "15 dB", "15 dB", "15 dB"]
   expect spares(tab) == "+364 +61 +925 +896" and tab.texts(css(".verdict b")) == ["Cold plate"]
   tab.click("Compare")
@@ -86,7 +85,7 @@ test "70 dB is too much for one plate, but not for four" {
   before = stored_fridge(tab)
   spread_from(tab, "Drive", "Mixing chamber")
   expect stored_fridge(tab) == before
-  expect notices(tab) == "Each attenuator would be over 60 dB, which is the largest size."
+  expect notices(tab) == ["Each attenuator would be over 60 dB, which is the largest size."]
   spread_from(tab, "Drive", "4 K plate")
   expect stored_fridge(tab) == example_with(0, [17.5, 17.5, 17.5, 17.5])
   expect verdict(tab) == "394 more Drive lines fit"
@@ -107,7 +106,7 @@ test "a kind with no attenuators is refused" {
   tab = open_lines()
   choose(tab, "Readout")
   tab.click("Spread evenly")
-  expect notices(tab) == "Readout lines have no attenuators to spread."
+  expect notices(tab) == ["Readout lines have no attenuators to spread."]
   expect stored_fridge(tab) == example.refrigerator() and tab.is_disabled("Undo")
 }
 
@@ -117,8 +116,9 @@ test "a total that doesn't divide is kept, and the page says that the sizes diff
   spread_from(tab, "Drive", "Still")
   expect stored_fridge(tab) == example_with(0, [23.4, 23.3, 23.3])
   expect tab.is_visible("Attenuators, 70 dB in all")
-  expect notices(tab)
-    == "70 dB doesn't divide among 3 plates in whole tenths. To keep that total, the sizes differ by 0.1 dB."
+  expect notices(tab) == [
+    "70 dB doesn't divide among 3 plates in whole tenths. To keep that total, the sizes differ by 0.1 dB.",
+  ]
 }
 
 test "attenuators that have been spread are dragged and edited like any others" {

@@ -1,6 +1,6 @@
 import json
 import test_tabs { BrowserTab, css, open_blank_tab, open_tab }
-import ../pages { choose, open_text, open_with, spares, verdict }
+import ../pages { choose, open_text, open_with, panels, spares, verdict }
 import ../rules/helpers { small_fridge }
 
 with test_tabs
@@ -91,7 +91,7 @@ test "every panel follows when Undo brings back a smaller refrigerator" {
     tab.type("The {choice} to edit", name)
   }
 
-  for panel in ["Compare", "Plates", "Lines", "Sets", "Cables", "Materials"] {
+  for panel in panels {
     tab.click(panel)
     tab.click("Undo")
     expect verdict(tab) == "25 more Sensor lines fit" and not tab.has_text(css("main"), "Mixing")

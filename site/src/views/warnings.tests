@@ -1,5 +1,5 @@
 import test_tabs { BrowserTab, css }
-import ../pages { choose, open_with }
+import ../pages { choose, open_with, panels }
 import ../rules/helpers { small_fridge, varied_fridge }
 import ../rules/model
 import ../rules/units { Unit }
@@ -50,7 +50,7 @@ test "the warning stays for any kind, panel or screen, with an overload or with 
     expect_warning(tab)
   }
 
-  for target in ["Load only", "Plates", "Lines", "Cables", "Materials"] {
+  for target in ["Load only"] + panels {
     tab.click(target)
     expect_warning(tab)
   }
