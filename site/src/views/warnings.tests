@@ -1,10 +1,20 @@
 import test_tabs { BrowserTab, css }
 import ../pages { choose, open_with, panels }
-import ../rules/helpers { small_fridge, varied_fridge }
+import ../rules/helpers { small_fridge, table_of, varied_fridge }
 import ../rules/model
 import ../rules/units { Unit }
 
 with test_tabs
+
+test "a table that's extended gets a warning, which says how far" {
+  var fridge = small_fridge()
+  fridge.top = 120.0
+  expect open_with(fridge).texts(css(".extensions li"))
+    == ["Alloy, from 1 K down to 500 mK and from 100 K up to 120 K."]
+
+  fridge.materials[0].table = table_of([(0.5, 0.5), (120.0, 120.0)])
+  expect not open_with(fridge).is_visible(css(".extensions"))
+}
 
 test "the page warns of just the materials and the plates that a plain model finds" {
   set_time_limit(120s)
