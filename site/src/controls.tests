@@ -231,31 +231,3 @@ test "whatever field is left with text that's refused, the page says so" {
   expect stored_fridge(tab) == example.refrigerator()
   expect tab.texts(css(".problem, .toast")).any(text => text.contains("wasn't used"))
 }
-
-// The harm is a long table that has to be typed again, or that turns up under another material.
-test "a refused table stays with its own material, whatever is done meanwhile" {
-  set_time_limit(120s)
-  tab = open_at_flux("Materials")
-  for _ in 0..2 { tab.click("Copy as a new material") }
-  copied = tab.value("Table of Material 7")
-  tab.type("Table of Material 7", "1 1\n2")
-  var name = "Material 7"
-  match each("panel", "material", "rename", "removal", "undo") {
-    "panel" => for target in ["Plates", "Materials"] { tab.click(target) }
-    "rename" => {
-      name = "Copper"
-      enter(tab, "Name of Material 7", name)
-    }
-    "removal" => {
-      tab.type("The material to edit", "Material 6")
-      tab.click("Remove Material 6")
-    }
-    "undo" => for target in ["Undo", "Redo"] { tab.click(target) }
-    else => {}
-  }
-
-  tab.type("The material to edit", "Cupronickel")
-  expect tab.value("Table of Cupronickel") == copied and tab.count(css(".problem")) == 0
-  tab.type("The material to edit", name)
-  expect tab.value("Table of {name}") == "1 1\n2" and tab.count(css(".problem")) == 1
-}

@@ -44,6 +44,10 @@ pub fn notices(tab: BrowserTab) -> List<Text> {
   tab.texts(css(".toast")).map(text => text.replace(" ×", ""))
 }
 
+// Two tables for Stainless steel. The low one is 100 times too low, and lets 48 Drive lines fit.
+pub const steel_rows = "0.01 0.001\n4 0.27\n300 15.3"
+pub const low_rows = "0.01 0.000008\n4 0.0027\n300 0.153"
+
 pub fn use_table(tab: BrowserTab, material: Str, text: Str) {
   tab.type("Table of {material}", text)
   tab.click("Use this table")

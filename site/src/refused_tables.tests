@@ -1,15 +1,205 @@
-// Whose a refused table's text is, as the materials change.
+// Tables that are refused: what the page says, how the text is mended or given up, and whose it is
+// as the materials change.
 import json
 import random
 import test_tabs { BrowserTab, css }
-import ./pages { enter, open_panel, open_text, spares, use_table }
+import ./pages {
+  enter, low_rows, notices, open_panel, open_text, spares, steel_rows, stored_fridge, use_table,
+}
 import ./rules/example
+import ./rules/helpers { small_fridge }
 import ./rules/table_text
 
 with test_tabs
 
 const bad_rows = "1 1\n2"
 const good_rows = "0.01 0.001\n300 15"
+
+fn example_rows() -> Text { table_text.write(example.refrigerator().materials[0].table) }
+
+test "a table with a mistake stays to be mended, and changes nothing" {
+  tab = open_panel(small_fridge(), "Materials")
+  use_table(tab, "Alloy", "1 1\n100")
+  expect tab.texts(css(".problem"))
+    == ["Line 2 should have two numbers, as in 4 0.27. The figures still use the last table."]
+  expect tab.value("Table of Alloy") == "1 1\n100" and tab.is_disabled("Undo")
+}
+
+test "a table whose heading names other units is refused, and changes no figure" {
+  rows = "20 0.0015\n100 0.008\n900 0.055"
+  (text, line) = each(
+    ("T (K)\tk (W/cm K)\n0.01\t0.00001\n4\t0.0027\n300\t0.153", 1),
+    ("T (mK), k (W/m K)\n{rows}", 1),
+    ("Supplier's steel\nT (K), k (mW/m K)\n{rows}", 2),
+  )
+  tab = open_panel(example.refrigerator(), "Materials")
+  use_table(tab, "Stainless steel", text)
+  expect spares(tab) == "+42 +59 +925 +896" and tab.is_disabled("Undo")
+  expect tab.value("Table of Stainless steel") == text
+  expect tab.texts(css(".problem")) == [
+    "Line {line} names other units. The columns must be in K and W/m·K. The figures still use the last table.",
+  ]
+}
+
+test "a row with an empty cell is refused, and doesn't end the warning" {
+  tab = open_panel(example.refrigerator(), "Materials")
+  use_table(tab, "Stainless steel", "0,01\t0,001\n4,2\t0,28\n77,4\t7,9\n295,2\t")
+  expect tab.has_text(css(".extensions"), "Stainless steel") and tab.is_disabled("Undo")
+  expect tab.texts(css(".problem"))
+    == ["Line 4 should have two numbers, as in 4 0.27. The figures still use the last table."]
+}
+
+test "a first row that can't be read is refused, and isn't skipped as a heading" {
+  tab = open_panel(example.refrigerator(), "Materials")
+  use_table(tab, "Stainless steel", "4,222\t1,250\n0,01\t0,001\n300\t15,3")
+  expect tab.texts(css(".problem"))
+    == ["Line 1 should have two numbers, as in 4 0.27. The figures still use the last table."]
+  expect tab.is_disabled("Undo")
+}
+
+test "a table that's refused gets only its refusal" {
+  (text, reason) = each(
+    (
+      "T (K), k (W/cm K)\n{steel_rows}",
+      "Line 1 names other units. The columns must be in K and W/m·K.",
+    ),
+    ("T (K), k (W/m K)\n{steel_rows}\n4 1", "There are two rows for 4 K."),
+  )
+  tab = open_panel(example.refrigerator(), "Materials")
+  use_table(tab, "Stainless steel", text)
+  expect spares(tab) == "+42 +59 +925 +896"
+  expect notices(tab)
+    == ["The table of Stainless steel wasn't used. {reason} The figures still use the last table."]
+}
+
+test "a refused table is forgotten once it's mended or given up" {
+  tab = open_panel(small_fridge(), "Materials")
+  use_table(tab, "Alloy", "1 1\n100")
+  if each(true, false) {
+    use_table(tab, "Alloy", "1 1\n100 50")
+    tab.click("Undo")
+  } else {
+    tab.click("Go back to the last table")
+  }
+
+  for panel in ["Materials", "Plates", "Materials"] {
+    tab.click(panel)
+    expect tab.count(css(".problem")) == 0
+  }
+
+  expect tab.value("Table of Alloy") == "1         1\n100       100" and tab.is_disabled("Undo")
+}
+
+test "going back to the last table doesn't take one whose heading has been deleted" {
+  tab = open_panel(example.refrigerator(), "Materials")
+  use_table(tab, "Stainless steel", "K W/cm K\n{low_rows}")
+  for key in ["ctrl+home", "shift+down", "delete"] { tab.press_in("Table of Stainless steel", key) }
+  expect tab.value("Table of Stainless steel") == low_rows
+  tab.click("Go back to the last table")
+  expect tab.count(css(".problem")) == 0 and tab.is_disabled("Undo")
+  for _ in 0..2 {
+    expect tab.value("Table of Stainless steel") == example_rows()
+    expect spares(tab) == "+42 +59 +925 +896"
+      and tab.has_text(css(".extensions"), "Stainless steel")
+    tab.reload()
+    tab.click("Materials")
+  }
+}
+
+// Opens the editor with a refusal under it, and `text` typed since.
+fn open_refused_and_edited(text: Str) -> BrowserTab {
+  tab = open_panel(example.refrigerator(), "Materials")
+  use_table(tab, "Stainless steel", "1 1\n2")
+  tab.click("Dismiss")
+  tab.type("Table of Stainless steel", text)
+  tab
+}
+
+// Escape lets Tab leave the editor.
+fn tab_out(tab: BrowserTab, stops: Int) {
+  tab.press("escape")
+  for _ in 0..stops { tab.press("tab") }
+}
+
+// The harm is that text which was given up is saved, at once or later.
+test "going back saves nothing and says nothing, whatever the text and however it's pressed" {
+  set_time_limit(3m)
+  tab = open_refused_and_edited(each(low_rows, "T k\n{low_rows}", "1 1\n3", ""))
+  match each("mouse", "finger", "keys") {
+    "mouse" => tab.click("Go back to the last table")
+    "finger" => tab.tap("Go back to the last table")
+    else => {
+      tab_out(tab, 2)
+      tab.press("enter")
+    }
+  }
+
+  expect tab.value("Table of Stainless steel") == example_rows()
+  tab.press_in("Table of Stainless steel", "ctrl+z")
+  for panel in ["Plates", "Materials"] { tab.click(panel) }
+  expect tab.value("Table of Stainless steel") == example_rows()
+  expect tab.count(css(".problem, .toast")) == 0
+  expect stored_fridge(tab) == example.refrigerator() and tab.is_disabled("Undo")
+}
+
+test "a mended table is taken as one change, by its button or by leaving for anywhere else" {
+  set_time_limit(3m)
+  tab = open_refused_and_edited(low_rows)
+  (stops, target) =
+    (each(0, 1, 2), each("Use this table", "Name of Stainless steel", "Plates", css("h1")))
+  tab_out(tab, stops)
+  tab.click(target)
+  expect spares(tab).starts_with("+48 ") and tab.count(css(".problem, .toast")) == 0
+  tab.click("Undo")
+  expect stored_fridge(tab) == example.refrigerator() and tab.is_disabled("Undo")
+}
+
+test "a mended table is taken when Tab goes past its buttons" {
+  tab = open_refused_and_edited(low_rows)
+  tab_out(tab, 3)
+  expect spares(tab).starts_with("+48 ")
+}
+
+test "a refused table is still there to be mended after a look at another panel" {
+  tab = open_panel(example.refrigerator(), "Materials")
+  text = "0.01 0.01\n4 2.7\n77 7g\n300 153"
+  tab.type("Table of Stainless steel", text)
+  tab.click("Compare")
+  expect tab.screen().contains("Line 3 should have two numbers") and tab.is_disabled("Undo")
+  tab.click("Materials")
+  expect tab.value("Table of Stainless steel") == text
+  expect tab.texts(css(".problem"))
+    == ["Line 3 should have two numbers, as in 4 0.27. The figures still use the last table."]
+}
+
+// The harm is a long table that has to be typed again, or that turns up under another material.
+test "a refused table stays with its own material, whatever is done meanwhile" {
+  set_time_limit(120s)
+  tab = open_panel(example.refrigerator(), "Materials")
+  tab.type("The material to edit", "Cupronickel")
+  for _ in 0..2 { tab.click("Copy as a new material") }
+  copied = tab.value("Table of Material 7")
+  tab.type("Table of Material 7", "1 1\n2")
+  var name = "Material 7"
+  match each("panel", "material", "rename", "removal", "undo") {
+    "panel" => for target in ["Plates", "Materials"] { tab.click(target) }
+    "rename" => {
+      name = "Copper"
+      enter(tab, "Name of Material 7", name)
+    }
+    "removal" => {
+      tab.type("The material to edit", "Material 6")
+      tab.click("Remove Material 6")
+    }
+    "undo" => for target in ["Undo", "Redo"] { tab.click(target) }
+    else => {}
+  }
+
+  tab.type("The material to edit", "Cupronickel")
+  expect tab.value("Table of Cupronickel") == copied and tab.count(css(".problem")) == 0
+  tab.type("The material to edit", name)
+  expect tab.value("Table of {name}") == "1 1\n2" and tab.count(css(".problem")) == 1
+}
 
 fn expect_refused_steel(tab: BrowserTab) {
   expect tab.value("Table of Stainless steel") == bad_rows and spares(tab) == "+42 +59 +925 +896"
@@ -38,8 +228,7 @@ test "a table that was mended under a new name doesn't come back after Reset" {
   enter(tab, "Name of Stainless steel", "SS304")
   use_table(tab, "SS304", good_rows)
   tab.click("Reset")
-  expect tab.value("Table of Stainless steel")
-    == table_text.write(example.refrigerator().materials[0].table)
+  expect tab.value("Table of Stainless steel") == example_rows()
   expect tab.count(css(".problem")) == 0
 }
 
