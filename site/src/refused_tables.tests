@@ -222,6 +222,21 @@ test "a refused table stays when the table before it is undone" {
   expect_refused_steel(tab)
 }
 
+test "a refused table stays through Reset, and through one that has nothing to do" {
+  tab = open_panel(example.refrigerator(), "Plates")
+  enter(tab, "Capacity of Still", "9 mW")
+  tab.click("Materials")
+  use_table(tab, "Stainless steel", bad_rows)
+  for news in [
+    "This is the example. Undo brings back what you had.",
+    "That's what you have already.",
+  ] {
+    tab.click("Reset")
+    expect notices(tab).has(news)
+    expect_refused_steel(tab)
+  }
+}
+
 test "a table that was mended under a new name doesn't come back after Reset" {
   tab = open_panel(example.refrigerator(), "Materials")
   use_table(tab, "Stainless steel", bad_rows)

@@ -1,5 +1,5 @@
 import test_tabs { BrowserTab, css }
-import ../pages { enter, mounted, open_panel, spares, verdict }
+import ../pages { enter, mounted, notices, open_panel, spares, stored_fridge, verdict }
 import ../rules/example
 import ../rules/helpers { small_fridge }
 
@@ -105,6 +105,34 @@ test "a plate isn't added in less than 20 mm of cable" {
   enter(tab, "Cable length of Still", "20")
   tab.click("Add a plate below 4 K plate")
   expect lengths(tab, ["Plate 6", "Still"]) == ["10 mm", "10 mm"]
+}
+
+test "a removed plate hands on its length only up to 10,000 mm" {
+  tab = open_panel(example.refrigerator(), "Plates")
+  enter(tab, "Cable length of Still", "9000")
+  enter(tab, "Cable length of Cold plate", "2000")
+  tab.click("Remove Still")
+  expect lengths(tab, ["Cold plate"]) == ["10000 mm"] and spares(tab) == "+47 +59 +925 +896"
+}
+
+test "each new plate is between its neighbors, and an eleventh is refused" {
+  tab = open_panel(example.refrigerator(), "Plates")
+  for name in ["the top flange", "50 K plate", "4 K plate", "Still", "Cold plate"] {
+    tab.click("Add a plate below {name}")
+  }
+
+  expect [6, 7, 8, 9, 10].map(number => tab.value("Temperature of Plate {number}"))
+    == ["115 K", "12.5 K", "1.77 K", "300 mK", "44.7 mK"]
+  expect spares(tab) == "+47 +60 +768 +761"
+  before = stored_fridge(tab)
+  tab.click("Add a plate below Mixing chamber")
+  expect stored_fridge(tab) == before and notices(tab) == ["There can be at most 10 plates."]
+}
+
+test "an empty Other load is none" {
+  tab = open_panel(example.refrigerator(), "Plates")
+  enter(tab, "Other load of Cold plate", "")
+  expect tab.value("Other load of Cold plate") == "0 W" and spares(tab) == "+48 +59 +925 +896"
 }
 
 test "the page says that an entry wasn't used, even if the next click is on another panel" {

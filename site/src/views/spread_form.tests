@@ -194,3 +194,32 @@ test "From plate stays when some other kind comes or goes" {
     expect shown_plate(tab) == "Still"
   }
 }
+
+test "From plate stays through Reset, unless the kind's name and something else both change" {
+  tab = open_lines()
+  tab.type("From plate for Drive", "Still")
+  enter(tab, "Number fitted of Drive", "30")
+  tab.click("Reset")
+  expect shown_plate(tab) == "Still"
+  enter(tab, "Name of Drive", "Pump")
+  tab.click("Reset")
+  expect shown_plate(tab) == "Still"
+  enter(tab, "Name of Drive", "Pump")
+  enter(tab, "Number fitted of Pump", "30")
+  tab.click("Reset")
+  expect shown_plate(tab) == "50 K plate"
+}
+
+test "From plate follows the chosen kind as another browser tab removes it and brings it back" {
+  tab = open_lines()
+  choose(tab, "DC bias")
+  var fewer = example.refrigerator()
+  fewer.lines.truncate(2)
+  for (chosen, saved) in [("DC bias", fewer), ("Flux", example.refrigerator())] {
+    tab.type("From plate for {chosen}", "Still")
+    tab.store(:local, "refrigerator", json.encode(saved))
+    expect shown_plate(tab) == "50 K plate"
+  }
+
+  expect verdict(tab) == "896 more DC bias lines fit"
+}
