@@ -4,7 +4,8 @@ import ../rules/cable_edits
 import ../rules/entries
 import ../rules/units { Unit }
 import ../workbench
-import ./field { Choice, Field, Shelf, attempt }
+import ./field { Choice, Field, Shelf }
+import ./notices { attempt }
 import ./words
 
 // By the number of layers.

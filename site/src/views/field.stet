@@ -1,9 +1,9 @@
 // The controls that the forms share.
 import icons { Icon }
-import widgets/toasts
 import ../rules/fridge { Fridge }
 import ../rules/refusal { Refusal }
 import ../workbench
+import ./notices
 
 // `enter` puts what was typed in the refrigerator. If it refuses, the field goes back to `text` and
 // says why, so the figures on the page are always those of the values that it shows. A screen
@@ -34,6 +34,11 @@ pub view Field(
     }
   }
 
+  // The click that leaves a field may also take it off the page, along with the reason under it.
+  fn repeat_problem() {
+    if @problem is some(message) { notices.warn("{label} of {of}: {message}") }
+  }
+
   <label>
     <small>{label}</small>
     <input
@@ -43,16 +48,12 @@ pub view Field(
       spellcheck="false"
       value={text}
       on.change={submit(value)}
-      on.blur={if @problem is some(message) { notify("{label} of {of}: {message}") }}
+      on.blur={repeat_problem()}
       ...
     />
   </label>
   if @problem is some(message) { <p class="problem" role="alert">{message}</p> }
 }
-
-// Says what became of an entry. The click that leaves a field may also take it off the page, along
-// with any message under it.
-pub fn notify(message: Str) { toasts.show(message, kind: :warning, duration: 12s) }
 
 // A proof can't see into a view's `enter`, so the page's claims name this call as an exception.
 fn put_typed(edit fridge: Fridge, typed: Str, enter: fn(edit Fridge, Str) fails Refusal) {
@@ -92,14 +93,4 @@ pub view RemoveButton(name: Str, on.remove) {
   >
     <Icon name={icons.trash_2}/>
   </button>
-}
-
-// Makes a change that a button asks for, or says why it can't be made. Returns whether it was.
-pub fn attempt(make_change: fn(edit Fridge) fails Refusal) -> ignorable Bool {
-  workbench.change(make_change) catch refusal {
-    toasts.show(refusal.reason, kind: :warning)
-    return false
-  }
-
-  true
 }

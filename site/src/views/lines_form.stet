@@ -6,7 +6,8 @@ import ../rules/line { Line }
 import ../rules/line_edits
 import ../rules/units { Unit }
 import ../workbench
-import ./field { Choice, Field, RemoveButton, attempt }
+import ./field { Choice, Field, RemoveButton }
+import ./notices { attempt }
 import ./spread_form { SpreadForm }
 import ./words
 

@@ -8,7 +8,8 @@ import ../rules/entries
 import ../rules/table_text
 import ../workbench
 import ./conductivity_chart { ConductivityChart }
-import ./field { Field, Shelf, attempt, notify }
+import ./field { Field, Shelf }
+import ./notices { attempt }
 import ./words
 
 data RefusedTable { text: Text, problem: Text }
@@ -91,8 +92,11 @@ view TableEditor(at: Size, id: Str, material: Material) {
     }
 
     // There's a notice if any line was skipped, and not otherwise.
-    claim after table_text.read(_) returned reading { reading.skipped.is_empty() or notify called }
-    claim before notify(_) {
+    claim after table_text.read(_) returned reading {
+      reading.skipped.is_empty() or notices.warn called
+    }
+
+    claim before notices.warn(_) {
       last table_text.read returned reading and not reading.skipped.is_empty()
     }
 
@@ -108,7 +112,7 @@ view TableEditor(at: Size, id: Str, material: Material) {
     show(reading.table)
     workbench.change(fridge => fridge.materials[at].table = reading.table)
     if not reading.skipped.is_empty() {
-      notify(
+      notices.warn(
         "The table of {material.name} was used, skipping {words.quoted(reading.skipped)}. Its numbers were taken as K and then W/m·K, whatever the heading says."
       )
     }
@@ -124,7 +128,7 @@ view TableEditor(at: Size, id: Str, material: Material) {
     if @draft == @last_read { return }
     submit()
     if @problem is some(message) {
-      notify("The table of {material.name} wasn't used. {message}")
+      notices.warn("The table of {material.name} wasn't used. {message}")
     }
   }
 

@@ -5,7 +5,8 @@ import ../rules/fridge { Plate }
 import ../rules/plate_edits
 import ../rules/units { Unit }
 import ../workbench
-import ./field { Field, RemoveButton, attempt }
+import ./field { Field, RemoveButton }
+import ./notices { attempt }
 
 pub view PlatesForm() {
   <div class="form">

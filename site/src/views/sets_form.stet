@@ -1,11 +1,11 @@
 // What's in a set, and fitting whole sets.
-import widgets/toasts
 import ../rules/entries
 import ../rules/fridge { Fridge }
 import ../rules/sets { Obstacle }
 import ../rules/units
 import ../workbench
 import ./field { Field }
+import ./notices
 import ./words
 
 pub view SetsForm() {
@@ -49,7 +49,7 @@ view Fitting() {
       return
     }
 
-    toasts.show("Those sets are fitted. Undo brings back what you had.")
+    notices.tell_undoable("Those sets are fitted.")
   }
 
   <h3>"Fitting"</h3>

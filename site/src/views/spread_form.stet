@@ -3,7 +3,8 @@ import ../rules/attenuators
 import ../rules/line { Line }
 import ../rules/line_edits
 import ../workbench
-import ./field { Choice, attempt, notify }
+import ./field { Choice }
+import ./notices { attempt }
 import ./words
 
 // This isn't the view's own, so that it lasts while another panel is open.
@@ -42,7 +43,7 @@ fn spread() {
   workbench.note_rearranged()
   parts = workbench.line.attenuators
   if parts.any(part => part.decibels != parts[0].decibels) {
-    notify(
+    notices.warn(
       "{words.decibels(attenuators.total(parts))} dB doesn't divide among {parts.size} plates in whole tenths. To keep that total, the sizes differ by 0.1 dB."
     )
   }

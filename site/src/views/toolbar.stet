@@ -3,11 +3,11 @@ import browser
 import icons { Icon }
 import uploads
 import widgets/shortcuts { Command }
-import widgets/toasts
 import ../rules/example
 import ../rules/fridge { Fridge }
 import ../rules/fridge_file
 import ../workbench
+import ./notices
 
 pub type Step = undo | redo
 
@@ -32,11 +32,7 @@ action open_file(file: File) {
 
   text = await Files.read_text(file) else ""
   opened = fridge_file.read(text) catch refusal {
-    toasts.show(
-      "That isn't a refrigerator that this page can read: {refusal.reason}",
-      kind: :error,
-      duration: 12s,
-    )
+    notices.report_error("That isn't a refrigerator that this page can read: {refusal.reason}")
     return
   }
 
@@ -45,10 +41,10 @@ action open_file(file: File) {
 
 fn start_from(other: Fridge, news: Str) {
   before = workbench.fridge
-  if other == before { return toasts.show("That's what you have already.") }
+  if other == before { return notices.tell("That's what you have already.") }
   workbench.change(fridge => swap_in(edit fridge, other))
   workbench.note_replaced(before)
-  toasts.show("{news} Undo brings back what you had.")
+  notices.tell_undoable(news)
 }
 
 fn swap_in(edit fridge: Fridge, other: Fridge) { fridge = other }
