@@ -3,6 +3,7 @@
 import widgets/shortcuts
 import widgets/toasts
 import widgets/tooltips
+import ./rules/cable_edits
 import ./rules/conductivity { Table }
 import ./rules/line_edits
 import ./rules/loads
@@ -35,11 +36,15 @@ claim before workbench.commit(was, now) {
     or field.put_typed called
     or line_edits.duplicate called
     or line_edits.remove called
-    or toolbar.swap_in called
+    or workbench.swap_in called
 }
 
 // Only Undo and Redo save anything without going through that call.
 claim never uses Storage.set except [workbench.commit, workbench.undo, workbench.redo]
+
+// No view can make either of these changes without its cause, which rules/identities.stet needs.
+claim never uses cable_edits.remove_material except [workbench.remove_material]
+claim never uses line_edits.spread_evenly except [workbench.spread_evenly]
 
 view Page() {
   var keys = shortcuts.Listener()

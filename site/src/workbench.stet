@@ -1,33 +1,34 @@
-// The refrigerator that's being worked on, and the figures that follow from it.
-import page
+// The refrigerator that's being worked on, its saving and its history, and the figures that follow
+// from it. Every change is passed on to rules/identities.stet, which decides whether each position
+// still holds the same thing.
 import storage
 import extra/undo
 import ./rules/batch { Batch }
+import ./rules/cable_edits
 import ./rules/conduction
 import ./rules/example
 import ./rules/extra_lines
 import ./rules/fridge { Fridge }
+import ./rules/identities { Cause, Id, Identities }
+import ./rules/line_edits
 import ./rules/loads
 import ./rules/sets
 
-data Version { fridge: Fridge, material_ids: List<Text> }
+data Version { fridge: Fridge, material_ids: List<Id> }
 
 var history = undo.History<Version>.new()
 
 live saved =
   storage.slot("refrigerator", example.refrigerator(), on.outside_change: follow_other_tab())
 
-// What this tab had, to compare with what another one saves.
-var last_seen = @saved.value
+var known = Identities(@saved.value)
 
-// Things are known by their positions. This goes up whenever a position may have come to hold
-// another thing, so that what was typed for the last one can be dropped.
-pub var arrangement = 0
-
-// Each material's id stays with it through any edit, Undo and Redo. They aren't saved.
-pub var material_ids = @saved.value.materials.map(_ => page.uuid())
+pub live arrangement = @known.arrangement
+pub live material_ids = @known.material_ids
+pub live kind_ids = @known.kind_ids
 
 tested claim @material_ids.size == @fridge.materials.size
+tested claim @kind_ids.size == @fridge.lines.size
 
 var chosen_kind: Size = 0
 pub var wants_sets = false
@@ -57,50 +58,42 @@ pub live can_redo = @history.can_redo()
 pub fn choose(position: Size) { @chosen_kind = position }
 pub fn count_sets(is_wanted: Bool) { @wants_sets = is_wanted }
 
-// An addition or a removal is noticed here. A change that replaces things has to call this.
-pub fn note_rearranged() { @arrangement += 1 }
+// Makes a change, saves it, and lets it be undone. One that fails leaves everything as it was.
+pub fn change<E>(make_change: fn(edit Fridge) fails E) fails E { change_by(:edited, make_change) }
 
-// Materials may look alike, so the change that adds or removes one has to say which.
-pub fn note_material_added() { @material_ids.push(page.uuid()) }
-pub fn note_material_removed(at: Size) { _ = @material_ids.remove(at) }
-
-// A material of a refrigerator from elsewhere is one from `before` only if it has its name and
-// place.
-pub fn note_replaced(before: Fridge) {
-  note_rearranged()
-  @material_ids = List.filled_by(@fridge.materials.size, at => {
-    is_same = before.materials.get(at)?.name == @fridge.materials[at].name
-    if is_same { @material_ids[at] } else { page.uuid() }
-  })
+// These three changes each have a cause of their own, so they don't go through `change`.
+pub fn remove_material(at: Size) {
+  change_by(:material_removed(at), fridge => cable_edits.remove_material(edit fridge, at))
 }
 
-// Makes a change, saves it, and lets it be undone. One that fails leaves everything as it was.
-pub fn change<E>(make_change: fn(edit Fridge) fails E) fails E {
+pub fn spread_evenly(first: Size) {
+  change_by(:attenuators_replaced, fridge => line_edits.spread_evenly(edit fridge, @kind, first))
+}
+
+pub fn start_from(other: Fridge) { change_by(:replaced, fridge => swap_in(edit fridge, other)) }
+
+fn swap_in(edit fridge: Fridge, other: Fridge) { fridge = other }
+
+fn change_by<E>(cause: Cause, make_change: fn(edit Fridge) fails E) fails E {
   claim if fails { commit never called } except [make_change]
 
   var changed = copy @fridge
   make_change(edit changed)
   commit(@fridge, changed)
+  @known.follow(changed, cause)
 }
 
 // The views' claims about what a handler may change are claims about this call.
 fn commit(present: Fridge, changed: Fridge) {
   if changed == present { return }
   @history.record(Version { fridge: present, material_ids: @material_ids })
-  if changed.labels().size != present.labels().size { note_rearranged() }
-  save(changed)
-}
-
-fn save(fridge: Fridge) {
-  @last_seen = fridge
-  @saved.set(fridge)
+  @saved.set(changed)
 }
 
 // Undo would erase the other tab's work, so the history ends.
 fn follow_other_tab() {
   @history.clear()
-  if @fridge.labels() != @last_seen.labels() { note_replaced(@last_seen) }
-  @last_seen = @fridge
+  @known.follow(@fridge, :other_tab)
 }
 
 pub fn undo() {
@@ -114,7 +107,6 @@ pub fn redo() {
 }
 
 fn restore(version: Version) {
-  note_rearranged()
-  @material_ids = version.material_ids
-  save(version.fridge)
+  @saved.set(version.fridge)
+  @known.follow(version.fridge, :restored(version.material_ids))
 }

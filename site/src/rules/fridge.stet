@@ -47,14 +47,6 @@ pub fn gets_colder(top: Kelvin, plates: [Plate]) -> Bool {
   }
 }
 
-// What a person knows each thing by, in order. That's its name, or an attenuator's size.
-pub fn Fridge.labels(self) -> List<Text> {
-  @plates.map(plate => Text(plate.name))
-    + @lines.flat_map(line => [Text(line.name)] + line.attenuators.map(part => "{part.decibels}"))
-    + @cables.map(cable => Text(cable.name))
-    + @materials.map(material => Text(material.name))
-}
-
 // The temperature at the warm end of the cables that come down to a plate.
 pub fn Fridge.kelvin_above(self, plate: Size) -> Kelvin {
   if plate == 0 { @top } else { @plates[plate - 1].kelvin }

@@ -5,11 +5,12 @@ import ../rules/cable { Material }
 import ../rules/cable_edits { has_new_table }
 import ../rules/conductivity { Table }
 import ../rules/entries
+import ../rules/identities { Id }
 import ../rules/table_text
 import ../workbench
 import ./conductivity_chart { ConductivityChart }
 import ./field { Field, Shelf }
-import ./notices { attempt }
+import ./notices
 import ./words
 
 data RefusedTable { text: Text, problem: Text }
@@ -17,18 +18,15 @@ data RefusedTable { text: Text, problem: Text }
 var chosen: Size = 0
 
 // These outlast the editor, and aren't undone. Each is kept under its material's id.
-var refused = Map<Text, RefusedTable>()
+var refused = Map<Id, RefusedTable>()
 
 fn duplicate(at: Size) {
   workbench.change(fridge => cable_edits.duplicate_material(edit fridge, at))
-  workbench.note_material_added()
   @chosen = workbench.fridge.materials.size - 1
 }
 
 fn remove(at: Size) {
-  if attempt(fridge => cable_edits.remove_material(edit fridge, at)) {
-    workbench.note_material_removed(at)
-  }
+  workbench.remove_material(at) catch refusal { notices.explain(refusal) }
 }
 
 pub view MaterialsForm() {
@@ -77,7 +75,7 @@ pub view MaterialsForm() {
 }
 
 // Unlike a Field, this keeps text that it can't use, since a whole table is too much to type again.
-view TableEditor(at: Size, id: Str, material: Material) {
+view TableEditor(at: Size, id: Id, material: Material) {
   live problem = @refused.get(id)?.problem
   live last_read = @refused.get(id)?.text else table_text.write(material.table)
   var draft = @last_read

@@ -40,14 +40,10 @@ action open_file(file: File) {
 }
 
 fn start_from(other: Fridge, news: Str) {
-  before = workbench.fridge
-  if other == before { return notices.tell("That's what you have already.") }
-  workbench.change(fridge => swap_in(edit fridge, other))
-  workbench.note_replaced(before)
+  if other == workbench.fridge { return notices.tell("That's what you have already.") }
+  workbench.start_from(other)
   notices.tell_undoable(news)
 }
-
-fn swap_in(edit fridge: Fridge, other: Fridge) { fridge = other }
 
 pub view Toolbar() {
   <div class="row toolbar">
