@@ -30,7 +30,8 @@ claim never uses Table.above except [loads.of, ConductivityChart]
 // field is only tested. Spread evenly replaces a line's attenuators, but has to keep their total.
 claim before workbench.commit(was, now) {
   keeps_attenuators(was.lines, now.lines)
-    or (line_edits.spread_evenly called and line_edits.keeps_totals(was.lines, now.lines))
+    or (line_edits.replace_attenuators_evenly called
+      and line_edits.keeps_totals(was.lines, now.lines))
     or line_edits.add_attenuator called
     or line_edits.remove_attenuator called
     or field.put_typed called
@@ -44,7 +45,7 @@ claim never uses Storage.set except [workbench.commit, workbench.undo, workbench
 
 // No view can make either of these changes without its cause, which rules/identities.stet needs.
 claim never uses cable_edits.remove_material except [workbench.remove_material]
-claim never uses line_edits.spread_evenly except [workbench.spread_evenly]
+claim never uses line_edits.replace_attenuators_evenly except [workbench.replace_attenuators_evenly]
 
 view Page() {
   var keys = shortcuts.Listener()

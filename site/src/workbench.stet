@@ -66,8 +66,11 @@ pub fn remove_material(at: Size) {
   change_by(:material_removed(at), fridge => cable_edits.remove_material(edit fridge, at))
 }
 
-pub fn spread_evenly(first: Size) {
-  change_by(:attenuators_replaced, fridge => line_edits.spread_evenly(edit fridge, @kind, first))
+pub fn replace_attenuators_evenly(first: Size) {
+  change_by(
+    :attenuators_replaced,
+    fridge => line_edits.replace_attenuators_evenly(edit fridge, @kind, first),
+  )
 }
 
 pub fn start_from(other: Fridge) { change_by(:replaced, fridge => swap_in(edit fridge, other)) }

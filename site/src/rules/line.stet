@@ -58,8 +58,8 @@ pub fn Line.move_attenuator(edit self, which: Size, plate: Size) -> Bool {
   true
 }
 
-// `placement` has the new plate of each attenuator.
-pub fn Line.spread(edit self, placement: [Size]) {
+// Moves them all at once, and changes no size. `placement` has the new plate of each.
+pub fn Line.move_attenuators(edit self, placement: [Size]) {
   require placement.size == @attenuators.size and every plate in placement { plate < @reach() }
   claim are_same_parts(old @attenuators, @attenuators)
   claim self == Line { ..old self, attenuators: @attenuators }

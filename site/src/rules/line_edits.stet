@@ -46,8 +46,9 @@ pub fn remove_attenuator(edit line: Line, at: Size) {
   _ = line.attenuators.remove(at)
 }
 
-// Replaces a kind's attenuators with one on each plate, from `first` down to the line's last.
-pub fn spread_evenly(edit fridge: Fridge, kind: Size, first: Size) {
+// This is the page's Spread evenly. It gives a kind attenuators of new sizes and the same total,
+// one on each plate from `first` down to the line's last.
+pub fn replace_attenuators_evenly(edit fridge: Fridge, kind: Size, first: Size) {
   require kind < fridge.lines.size and first < fridge.lines[kind].reach()
 
   spec before = (old fridge).lines[kind]

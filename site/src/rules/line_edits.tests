@@ -31,37 +31,37 @@ fn with_sizes(sizes: [Decibels]) -> Fridge {
   fridge
 }
 
-fn spread_from(first: Size, sizes: [Decibels]) -> List<Decibels> {
+fn replaced_from(first: Size, sizes: [Decibels]) -> List<Decibels> {
   var fridge = with_sizes(sizes)
-  spread_evenly(edit fridge, 0, first)
+  replace_attenuators_evenly(edit fridge, 0, first)
   fridge.lines[0].attenuation()
 }
 
 test "a total that divides gives every plate the same size" {
-  expect spread_from(1, [20, 10]) == [0, 7.5, 7.5, 7.5, 7.5]
-  expect spread_from(3, [60, 30, 30]) == [0, 0, 0, 60, 60]
-  expect spread_from(0, [0.5]) == [0.1, 0.1, 0.1, 0.1, 0.1]
+  expect replaced_from(1, [20, 10]) == [0, 7.5, 7.5, 7.5, 7.5]
+  expect replaced_from(3, [60, 30, 30]) == [0, 0, 0, 60, 60]
+  expect replaced_from(0, [0.5]) == [0.1, 0.1, 0.1, 0.1, 0.1]
 }
 
 test "a total that doesn't divide is kept, and the warmest plates get the odd tenths" {
-  expect spread_from(2, [60, 10]) == [0, 0, 23.4, 23.3, 23.3]
-  expect spread_from(2, [20]) == [0, 0, 6.7, 6.7, 6.6]
-  expect spread_from(3, [60, 59.9]) == [0, 0, 0, 60, 59.9]
+  expect replaced_from(2, [60, 10]) == [0, 0, 23.4, 23.3, 23.3]
+  expect replaced_from(2, [20]) == [0, 0, 6.7, 6.7, 6.6]
+  expect replaced_from(3, [60, 59.9]) == [0, 0, 0, 60, 59.9]
 }
 
 test "a size that's out of range is refused, however narrowly" {
-  expect spread_from(0, [60, 60, 60, 60, 60, 0.1]) fails Refusal {
+  expect replaced_from(0, [60, 60, 60, 60, 60, 0.1]) fails Refusal {
     reason: "Each attenuator would be over 60 dB, which is the largest size.",
   }
 
-  expect spread_from(0, [0.4]) fails Refusal {
+  expect replaced_from(0, [0.4]) fails Refusal {
     reason: "Each attenuator would be under 0.1 dB, which is the smallest size.",
   }
 
-  expect spread_from(0, []) fails Refusal { reason: "Drive lines have no attenuators to spread." }
+  expect replaced_from(0, []) fails Refusal { reason: "Drive lines have no attenuators to spread." }
 }
 
-test "spreading is like dealing the tenths out to the plates, one at a time" (seed: Int) {
+test "an even replacement is like dealing the tenths out to the plates, one at a time" (seed: Int) {
   start = varied_fridge(seed)
   for kind, line in start.lines {
     for first in 0..line.reach() {
@@ -72,13 +72,13 @@ test "spreading is like dealing the tenths out to the plates, one at a time" (se
 
       var fridge = copy start, expected = copy start
       if dealt.all(tenths => 1 <= tenths <= 600) {
-        spread_evenly(edit fridge, kind, first)
+        replace_attenuators_evenly(edit fridge, kind, first)
         expected.lines[kind].attenuators = List.filled_by(dealt.size, at => Attenuator {
           decibels: Decibels.units(dealt[at]),
           plate: first + at,
         })
       } else {
-        expect spread_evenly(edit fridge, kind, first) fails Refusal { .. }
+        expect replace_attenuators_evenly(edit fridge, kind, first) fails Refusal { .. }
       }
 
       expect fridge == expected

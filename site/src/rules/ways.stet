@@ -1,4 +1,4 @@
-// Compares ways of spreading a line's attenuators. Warm plates can take their heat, so more lines
+// Compares ways of placing a line's attenuators. Warm plates can take their heat, so more lines
 // fit, but only cold ones make a line quiet.
 import ./attenuators { Decibels }
 import ./batch { Batch }
@@ -7,8 +7,8 @@ import ./fridge { Fridge }
 import ./headroom { Budget, Headroom }
 import ./line { Line }
 import ./loads { LineHeat, PlateLoad }
+import ./placements
 import ./signal
-import ./spreads
 
 part proofs/ways
 
@@ -33,7 +33,7 @@ pub fn compare(fridge: Fridge, plate_loads: [PlateLoad], kind: Size, batch: Batc
     spec own = fridge.lines[kind]
     spec in_batch = batch.lines_of(fridge.lines, kind)
     spec rest = without_signal(plate_loads, kind, own.count, batch, in_batch)
-    way.attenuation == spreads.attenuation(own, way.placement)
+    way.attenuation == placements.attenuation(own, way.placement)
       and way.headroom == headroom.of(with_signal(rest, own, in_batch, way.attenuation))
   }
 
@@ -41,10 +41,10 @@ pub fn compare(fridge: Fridge, plate_loads: [PlateLoad], kind: Size, batch: Batc
   in_batch = batch.lines_of(fridge.lines, kind)
   unpowered = without_signal(plate_loads, kind, line.count, batch, in_batch)
   kelvins = fridge.plates.map(plate => plate.kelvin)
-  found = spreads.of(line, max_ways)
+  found = placements.of(line, max_ways)
   var ways = List<Way>()
-  for placement in found.placements {
-    attenuation = spreads.attenuation(line, placement)
+  for placement in found.all {
+    attenuation = placements.attenuation(line, placement)
     ways.push(Way {
       placement,
       attenuation,

@@ -31,7 +31,7 @@ test "ways that put the same decibels on each plate count once" {
 
 test "every placement is among the ways" (parts: Parts, others: [Plate; 4]) {
   fridge = fridge_with(parts, 0.0)
-  wanted = spreads.attenuation(fridge.lines[0], others[..parts.size].map(plate => Size(plate)))
+  wanted = placements.attenuation(fridge.lines[0], others[..parts.size].map(plate => Size(plate)))
   expect compare_first(fridge).ways.count(way => way.attenuation == wanted) == 1
 }
 
@@ -39,7 +39,7 @@ test "a way promises just what using it gives" (parts: Parts, level: Dbm, reach:
   var fridge = fridge_with(parts, level)
   fridge.lines[0] = fridge.lines[0].ending_at(reach)
   for way in compare_first(fridge).ways {
-    fridge.lines[0].spread(way.placement)
+    fridge.lines[0].move_attenuators(way.placement)
     expect fridge.lines[0].attenuation() == way.attenuation
     expect headroom.of(loads.of(fridge).map(plate => plate.budget(:line(0)))) == way.headroom
   }
@@ -50,7 +50,7 @@ test "a way promises just the sets that using it gives, whatever its kind has in
   for kind in 0..fridge.lines.size {
     for way in compare(fridge, loads.of(fridge), kind, :set).ways {
       var moved = copy fridge
-      moved.lines[kind].spread(way.placement)
+      moved.lines[kind].move_attenuators(way.placement)
       expect extra_lines.of(loads.of(moved), :set) == way.headroom
     }
   }
@@ -87,9 +87,9 @@ test "a suggestion gains on one count, and gives up nothing on the other" (
 test "with too many ways to try, the smallest attenuators stay put" {
   var line = copy example.refrigerator().lines[0]
   line.attenuators = [1, 16, 2, 8, 4].map(size => Attenuator { decibels: Decibels(size), plate: 4 })
-  found = spreads.of(line, 200)
-  expect found.placements.size == 125 and found.unmoved == 2
-  expect found.placements.all(placement => placement[0] == 4 and placement[2] == 4)
+  found = placements.of(line, 200)
+  expect found.all.size == 125 and found.unmoved == 2
+  expect found.all.all(placement => placement[0] == 4 and placement[2] == 4)
 }
 
 test "each way's noise agrees with a plain model, for any kind of line" (seed: Int) {
@@ -97,7 +97,7 @@ test "each way's noise agrees with a plain model, for any kind of line" (seed: I
   for kind, line in fridge.lines {
     for way in compare(fridge, loads.of(fridge), kind, :line(kind)).ways {
       var moved = copy line
-      moved.spread(way.placement)
+      moved.move_attenuators(way.placement)
       expect is_close(way.noise, model.noise(fridge, moved), within: 1e-6)
     }
   }

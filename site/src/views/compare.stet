@@ -1,4 +1,4 @@
-// Compares ways of spreading the chosen line's attenuators.
+// Compares ways of placing the chosen line's attenuators.
 import ../rules/attenuators
 import ../rules/units { Unit }
 import ../rules/ways { Comparison, Way }
@@ -8,7 +8,7 @@ import ./ways_table { WaysTable }
 import ./words
 
 fn use(way: Way) {
-  workbench.change(fridge => fridge.lines[workbench.kind].spread(way.placement))
+  workbench.change(fridge => fridge.lines[workbench.kind].move_attenuators(way.placement))
 }
 
 pub view Compare() {

@@ -7,7 +7,7 @@ import ../rules/plate_edits
 
 with test_tabs
 
-fn rows(tab: BrowserTab) -> List<Text> { tab.texts(css(".ways tbody tr:has(.spread)")) }
+fn rows(tab: BrowserTab) -> List<Text> { tab.texts(css(".ways tbody tr:has(.by-plate)")) }
 
 // At 6 GHz, the top has 346.78 photons, and the plates have 34.230, 2.9968 and 1.2841.
 test "the table has the present way and the best ones, from the quietest" {
@@ -48,7 +48,7 @@ test "a better way is suggested until it's used" {
 
 test "a way out of an overload is suggested, if there is one" {
   var fridge = small_fridge()
-  fridge.lines[0].spread([2, 2])
+  fridge.lines[0].move_attenuators([2, 2])
   tab = open_with(fridge)
   expect verdict(tab) == "0 more Drive lines fit"
   tab.click(css(".suggestion"))
@@ -70,7 +70,7 @@ test "the page says when it hasn't tried every way, or has none to try" {
 
 test "both a roomier and a quieter way are suggested, for whichever kind is chosen" {
   var fridge = small_fridge()
-  fridge.lines[0].spread([0, 2])
+  fridge.lines[0].move_attenuators([0, 2])
   fridge.lines.reverse()
   tab = open_with(fridge)
   choose(tab, "Drive")

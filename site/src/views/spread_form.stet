@@ -1,4 +1,4 @@
-// Spreading the chosen kind's decibels evenly, from a plate that's chosen here.
+// From plate and the Spread evenly button, which replaces the chosen kind's attenuators.
 import ../rules/attenuators
 import ../workbench
 import ./field { Choice }
@@ -17,8 +17,10 @@ task forget_from_plate {
   @from_plate = 0
 }
 
-fn spread() {
-  workbench.spread_evenly(@from_plate) catch refusal { return notices.explain(refusal) }
+fn replace_attenuators() {
+  workbench.replace_attenuators_evenly(@from_plate) catch refusal {
+    return notices.explain(refusal)
+  }
 
   parts = workbench.line.attenuators
   if parts.any(part => part.decibels != parts[0].decibels) {
@@ -37,6 +39,6 @@ pub view SpreadForm() {
       chosen={@from_plate}
       on.choose={@from_plate = value}
     />
-    <button on.click={spread()}>"Spread evenly"</button>
+    <button on.click={replace_attenuators()}>"Spread evenly"</button>
   </div>
 }

@@ -1,4 +1,4 @@
-// Every way of spreading the attenuators, as a point of noise against extra lines or sets.
+// Every way of placing the attenuators, as a point of noise against extra lines or sets.
 import ../rules/ways { Comparison, Way }
 import ../workbench
 import ./axis { Axis, Grid }

@@ -72,12 +72,12 @@ pub fn spare(room: Headroom) -> Text {
   }
 }
 
-pub fn spread(attenuation: [Decibels]) -> Text { attenuation.map(decibels).join(" / ") }
+pub fn decibels_by_plate(attenuation: [Decibels]) -> Text { attenuation.map(decibels).join(" / ") }
 
 pub fn way_summary(way: Way, batch: Batch) -> Text {
   unit = if batch == :set { sets_suffix(batch, way.rank()) } else { " lines" }
   extra = if way.rank() < 0 { "overloaded" } else { "{spare(way.headroom)}{unit}" }
-  "{spread(way.attenuation)} dB: {extra}, {units.number(way.noise)} photons"
+  "{decibels_by_plate(way.attenuation)} dB: {extra}, {units.number(way.noise)} photons"
 }
 
 expect listed(["a"]) == "a" and listed(["a", "b", "c"]) == "a, b and c"

@@ -1,26 +1,27 @@
-// The different ways in which a line's attenuators can be spread among its plates.
+// The different ways in which a line's attenuators can be placed on its plates. None changes a
+// size.
 import ./attenuators { Decibels }
 import ./line { Line }
 
 // Each placement has a plate for each attenuator, and the first is the line's own. No two give
 // every plate the same decibels. `unmoved` counts the attenuators that were left where they are.
-pub data Spreads { placements: List<List<Size>>, unmoved: Size }
+pub data Placements { all: List<List<Size>>, unmoved: Size }
 
 // Tries each attenuator on each plate. If that would make more than `limit` placements, the
 // smallest attenuators stay put, since they make the least difference.
-pub fn of(line: Line, limit: Size) -> Spreads {
+pub fn of(line: Line, limit: Size) -> Placements {
   var placements: List<List<Size>> = [line.attenuators.map(attenuator => attenuator.plate)]
   positions = List.filled_by(line.attenuators.size, at => Size(at))
   for moved, which in positions.sorted_by(at => -line.attenuators[at].decibels.units) {
     more = with_moves(line, placements, which)
     if more.size > limit {
-      return Spreads { placements, unmoved: positions.size - moved }
+      return Placements { all: placements, unmoved: positions.size - moved }
     }
 
     placements = more
   }
 
-  Spreads { placements, unmoved: 0 }
+  Placements { all: placements, unmoved: 0 }
 }
 
 // Returns the placements, and then the new ones that come of moving one attenuator in any of them.
