@@ -5,9 +5,9 @@ import widgets/toasts
 import widgets/tooltips
 import ./rules/cable_edits
 import ./rules/conductivity { Table }
+import ./rules/line { keeps_attenuators, keeps_totals }
 import ./rules/line_edits
 import ./rules/loads
-import ./rules/plate_edits { keeps_attenuators }
 import ./views/answer { Answer }
 import ./views/conductivity_chart { ConductivityChart }
 import ./views/field
@@ -30,8 +30,7 @@ claim never uses Table.above except [loads.of, ConductivityChart]
 // field is only tested. Spread evenly replaces a line's attenuators, but has to keep their total.
 claim before workbench.commit(was, now) {
   keeps_attenuators(was.lines, now.lines)
-    or (line_edits.replace_attenuators_evenly called
-      and line_edits.keeps_totals(was.lines, now.lines))
+    or (line_edits.replace_attenuators_evenly called and keeps_totals(was.lines, now.lines))
     or line_edits.add_attenuator called
     or line_edits.remove_attenuator called
     or field.put_typed called

@@ -11,11 +11,16 @@ pub fn total(attenuators: [Attenuator]) -> Decibels {
   attenuators.sum(attenuator => attenuator.decibels)
 }
 
+// The claims' own total, in tenths of a decibel. It's kept apart from `total`, which the code uses.
+pub spec fn total_tenths(attenuators: [Attenuator]) -> Int {
+  attenuators.sum(part => part.decibels.units)
+}
+
 // The same parts in the same order, wherever they may be, and so the same total.
 pub spec fn are_same_parts(before: [Attenuator], after: [Attenuator]) -> Bool {
   after.size == before.size
     and (every at in 0..before.size { after[at].decibels == before[at].decibels })
-    and after.sum(part => part.decibels.units) == before.sum(part => part.decibels.units)
+    and total_tenths(after) == total_tenths(before)
 }
 
 // The tenths of a decibel that are mounted on one plate.
@@ -41,7 +46,7 @@ pub fn by_plate(attenuators: [Attenuator], reach: Size) -> List<Decibels> {
   require every attenuator in attenuators { attenuator.plate < reach }
   claim result.size == reach
   claim every plate in 0..reach { result[plate].units == tenths_on(attenuators, plate) }
-  claim result.sum(share => share.units) == attenuators.sum(part => part.decibels.units)
+  claim result.sum(share => share.units) == total_tenths(attenuators)
 
   var shares = List.filled(reach, Decibels(0))
   for attenuator in attenuators { shares[attenuator.plate] += attenuator.decibels }

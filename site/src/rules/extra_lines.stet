@@ -5,7 +5,7 @@ import ./fridge { Fridge }
 import ./headroom { Budget, Headroom }
 import ./heat
 import ./line { Line }
-import ./loads { LineHeat, PlateLoad, from_batch, in_all }
+import ./loads { LineHeat, PlateLoad, from_batch, heat_on, in_all }
 
 part proofs/extra_lines
 
@@ -44,8 +44,6 @@ spec fn are_over(plates: [Size], plate_loads: [PlateLoad], batch: Batch, more: I
     plates.has(plate) == (heat_on(load) + more * from_batch(load, batch) > load.capacity)
   }
 }
-
-spec fn heat_on(load: PlateLoad) -> Int { load.shares.sum(share => share.heat) }
 
 // The harm is a plate that warms up once the lines are in. So this starts again from the
 // refrigerator that has them, and holds its loads against the capacities that were entered.

@@ -1,6 +1,6 @@
 // A kind of line, such as "Drive", of which a refrigerator has a number that are all alike.
 import json { Json }
-import ./attenuators { Attenuator, Decibels, are_same_parts, tenths_on }
+import ./attenuators { Attenuator, Decibels, are_same_parts, tenths_on, total_tenths }
 import ./names { Name }
 import ./heat { Femtowatts }
 import ./signal { Dbm, Gigahertz }
@@ -131,4 +131,18 @@ pub fn Line.without_plate(self, at: Size) -> Line {
   plates: List<Size> =
     @attenuators.map(part => if part.plate >= max(at, 1) { part.plate - 1 } else { part.plate })
   Line { ..self, cables, attenuators: attenuators.placed(@attenuators, plates) }
+}
+
+// Each kind of line has the attenuators that it had, though they may have moved.
+pub spec fn keeps_attenuators(before: [Line], after: [Line]) -> Bool {
+  after.size == before.size and every kind in 0..before.size {
+    are_same_parts(before[kind].attenuators, after[kind].attenuators)
+  }
+}
+
+// Each kind of line has the total that it had, though its attenuators may be other ones.
+pub spec fn keeps_totals(before: [Line], after: [Line]) -> Bool {
+  after.size == before.size and every kind in 0..before.size {
+    total_tenths(after[kind].attenuators) == total_tenths(before[kind].attenuators)
+  }
 }

@@ -1,7 +1,7 @@
 // Adding and removing kinds of line, and adding, removing and replacing their attenuators.
-import ./attenuators { Attenuator, Decibels }
+import ./attenuators { Attenuator, Decibels, total_tenths }
 import ./fridge { Fridge, max_lines }
-import ./line { Line, max_attenuators }
+import ./line { Line, keeps_totals, max_attenuators }
 import ./refusal { refuse }
 import ./names
 
@@ -52,7 +52,7 @@ pub fn replace_attenuators_evenly(edit fridge: Fridge, kind: Size, first: Size) 
   require kind < fridge.lines.size and first < fridge.lines[kind].reach()
 
   spec before = (old fridge).lines[kind]
-  spec whole = before.attenuators.sum(part => part.decibels.units)
+  spec whole = total_tenths(before.attenuators)
   spec span = before.cables.size - first
   claim fails == (before.attenuators.is_empty() or whole > 600 * span or whole < span)
   claim if fails { identical(fridge, old fridge) }
@@ -94,18 +94,11 @@ pub fn replace_attenuators_evenly(edit fridge: Fridge, kind: Size, first: Size) 
   (share, odd) = (tenths / plates, tenths % plates)
   var parts = List<Attenuator>()
   for at in 0..plates {
-    invariant parts.sum(part => part.decibels.units) == share * at + min(at, odd)
+    invariant total_tenths(parts) == share * at + min(at, odd)
 
     size = if at < odd { share + 1 } else { share }
     parts.push(Attenuator { decibels: Decibels.units(size), plate: first + at })
   }
 
   fridge.lines[kind].attenuators = parts
-}
-
-pub spec fn keeps_totals(before: [Line], after: [Line]) -> Bool {
-  after.size == before.size and every kind in 0..before.size {
-    after[kind].attenuators.sum(part => part.decibels.units)
-      == before[kind].attenuators.sum(part => part.decibels.units)
-  }
 }

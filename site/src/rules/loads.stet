@@ -62,7 +62,7 @@ pub fn PlateLoad.extended(self) -> Femtowatts {
 pub fn PlateLoad.budget(self, batch: Batch) -> Budget {
   require if batch is :line(kind) { kind < @one_line.size }
   claim result.capacity == @capacity and result.per_batch == from_batch(self, batch)
-  claim result.load == @shares.sum(share => share.heat)
+  claim result.load == heat_on(self)
 
   per_batch = match batch {
     :line(kind) => @one_line[kind].total()
@@ -77,7 +77,7 @@ pub fn of(fridge: Fridge) -> List<PlateLoad> {
   claim every plate, load in result {
     spec entered = fridge.plates[plate]
     load.capacity == heat.from_watts(entered.capacity)
-      and load.shares.sum(share => share.heat)
+      and heat_on(load)
         == heat.from_watts(entered.other_load) + from_lines(fridge.lines, load.one_line)
       and load.one_line.size == fridge.lines.size
       and every kind, line in fridge.lines { load.one_line[kind] == line_heat(fridge, line)[plate] }
@@ -150,6 +150,9 @@ fn set_heat(lines: [Line], one_line: [LineHeat]) -> Femtowatts {
 
   sum
 }
+
+// A plate's whole heat. It's kept apart from `PlateLoad.total`, which it checks.
+pub spec fn heat_on(load: PlateLoad) -> Int { load.shares.sum(share => share.heat) }
 
 pub spec fn in_all(one: LineHeat) -> Int {
   one.conduction + one.extended + one.attenuators + one.leftover

@@ -1,6 +1,6 @@
 // The different ways in which a line's attenuators can be placed on its plates. None changes a
 // size.
-import ./attenuators { Decibels }
+import ./attenuators { Decibels, total_tenths }
 import ./line { Line }
 
 // Each placement has a plate for each attenuator, and the first is the line's own. No two give
@@ -42,7 +42,7 @@ fn with_moves(line: Line, placements: [List<Size>], which: Size) -> List<List<Si
 pub fn attenuation(line: Line, placement: [Size]) -> List<Decibels> {
   require placement.size == line.attenuators.size
     and every plate in placement { plate < line.reach() }
-  claim result.sum(share => share.units) == line.attenuators.sum(part => part.decibels.units)
+  claim result.sum(share => share.units) == total_tenths(line.attenuators)
 
   attenuators.by_plate(attenuators.placed(line.attenuators, placement), line.reach())
 }

@@ -1,8 +1,7 @@
 // The changes to a refrigerator's plates that have to keep them in order, or that move its lines.
-import ./attenuators { are_same_parts }
 import ./conductivity { Kelvin }
 import ./fridge { Fridge, Length, Plate, max_plates }
-import ./line { Line }
+import ./line { keeps_attenuators }
 import ./refusal { refuse }
 import ./units { Unit }
 import ./names
@@ -110,12 +109,6 @@ pub fn remove(edit fridge: Fridge, at: Size) {
   }
 
   fridge = Fridge { ..fridge, plates, lines: fridge.lines.map(line => line.without_plate(at)) }
-}
-
-pub spec fn keeps_attenuators(before: [Line], after: [Line]) -> Bool {
-  after.size == before.size and every kind in 0..before.size {
-    are_same_parts(before[kind].attenuators, after[kind].attenuators)
-  }
 }
 
 // The plate that one of a line's attenuators is on.

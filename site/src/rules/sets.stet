@@ -3,9 +3,8 @@ import big { Integer }
 import ./extra_lines { has_more }
 import ./fridge { Fridge }
 import ./heat
-import ./line { Count, Line }
-import ./loads { PlateLoad }
-import ./plate_edits { keeps_attenuators }
+import ./line { Count, Line, keeps_attenuators }
+import ./loads { PlateLoad, heat_on }
 
 // Any number can be asked for, and the heat of a large one is too much for an i128.
 pub type Sets = Integer where not it.negative and not it.is_zero()
@@ -36,7 +35,7 @@ pub fn fit(edit fridge: Fridge, sets: Sets) {
   // The harm is a warm plate. This works the loads out again, with the new lines in.
   claim if succeeds and loads.of(fridge) returns plate_loads {
     every plate, load in plate_loads {
-      load.shares.sum(share => share.heat) <= heat.from_watts(fridge.plates[plate].capacity)
+      heat_on(load) <= heat.from_watts(fridge.plates[plate].capacity)
     }
   }
 
@@ -78,7 +77,7 @@ fn obstacle(fridge: Fridge, sets: Sets) -> Obstacle? {
 }
 
 spec fn excess_on(load: PlateLoad, sets: Sets) -> Int {
-  load.shares.sum(share => share.heat) + sets.value() * load.one_set - load.capacity
+  heat_on(load) + sets.value() * load.one_set - load.capacity
 }
 
 // Just the plates that would be over are listed, each with how far.

@@ -1,12 +1,12 @@
 // Compares ways of placing a line's attenuators. Warm plates can take their heat, so more lines
 // fit, but only cold ones make a line quiet.
-import ./attenuators { Decibels }
+import ./attenuators { Decibels, total_tenths }
 import ./batch { Batch }
 import ./extra_lines
 import ./fridge { Fridge }
 import ./headroom { Budget, Headroom }
 import ./line { Line }
-import ./loads { LineHeat, PlateLoad }
+import ./loads { LineHeat, PlateLoad, heat_on }
 import ./placements
 import ./signal
 
@@ -25,8 +25,7 @@ pub data Comparison { ways: List<Way>, unmoved: Size }
 pub fn compare(fridge: Fridge, plate_loads: [PlateLoad], kind: Size, batch: Batch) -> Comparison {
   require kind < fridge.lines.size
   claim every way in result.ways {
-    way.attenuation.sum(share => share.units)
-      == fridge.lines[kind].attenuators.sum(part => part.decibels.units)
+    way.attenuation.sum(share => share.units) == total_tenths(fridge.lines[kind].attenuators)
   }
 
   claim every way in result.ways {
@@ -69,8 +68,7 @@ fn without_signal(
   claim every plate, load in plate_loads {
     spec one = load.one_line[kind]
     result[plate].capacity == load.capacity
-      and result[plate].load
-        == load.shares.sum(share => share.heat) - count * (one.attenuators + one.leftover)
+      and result[plate].load == heat_on(load) - count * (one.attenuators + one.leftover)
       and result[plate].per_batch
         == loads.from_batch(load, batch) - in_batch * (one.attenuators + one.leftover)
   }

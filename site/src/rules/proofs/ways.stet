@@ -36,10 +36,8 @@ spec fn is_shifted(fridge: Fridge, moved: Fridge, kind: Size, plate: Int) -> Boo
   heat = signal_heat(line, moved.lines[kind].attenuation(), plate)
   after.capacity == before.capacity
     and loads.in_all(now) == was.conduction + was.extended + heat
-    and after.shares.sum(share => share.heat)
-      == before.shares.sum(share => share.heat)
-        - line.count * (was.attenuators + was.leftover)
-        + line.count * heat
+    and heat_on(after)
+      == heat_on(before) - line.count * (was.attenuators + was.leftover) + line.count * heat
     and after.one_set
       == before.one_set - line.in_set * (was.attenuators + was.leftover) + line.in_set * heat
 }
@@ -55,7 +53,7 @@ proof fn load_shifts(fridge: Fridge, moved: Fridge, kind: Size, plate: Size) {
   // The other kinds bring what they did, so each sum differs in just one term.
   prove every at in 0..fridge.lines.size { at == kind or before.one_line[at] == after.one_line[at] }
 
-  heat_shifts(fridge, moved, kind, kind, plate)
+  heat_shifts(fridge, moved, kind, plate)
   sum_shifts(fridge.lines, moved.lines, before.one_line, after.one_line, kind)
   set_shifts(fridge.lines, moved.lines, before.one_line, after.one_line, kind)
 }
@@ -112,20 +110,14 @@ proof fn set_shifts(
   )
 }
 
-proof fn heat_shifts(fridge: Fridge, moved: Fridge, kind: Size, at: Size, plate: Size) {
-  require only_attenuators_differ(fridge, moved, kind),
-    at < fridge.lines.size,
-    plate < fridge.plates.size
+proof fn heat_shifts(fridge: Fridge, moved: Fridge, kind: Size, plate: Size) {
+  require only_attenuators_differ(fridge, moved, kind), plate < fridge.plates.size
   require signal.dissipate(fridge.lines[kind].power(), moved.lines[kind].attenuation()) returns _
-  claim if loads.line_heat(fridge, fridge.lines[at]) returns before
-      and loads.line_heat(moved, moved.lines[at]) returns after {
-    if at == kind {
-      after[plate].conduction == before[plate].conduction
-        and after[plate].extended == before[plate].extended
-        and after[plate].attenuators + after[plate].leftover
-          == signal_heat(fridge.lines[kind], moved.lines[kind].attenuation(), plate)
-    } else {
-      after[plate] == before[plate]
-    }
+  claim if loads.line_heat(fridge, fridge.lines[kind]) returns before
+      and loads.line_heat(moved, moved.lines[kind]) returns after {
+    after[plate].conduction == before[plate].conduction
+      and after[plate].extended == before[plate].extended
+      and after[plate].attenuators + after[plate].leftover
+        == signal_heat(fridge.lines[kind], moved.lines[kind].attenuation(), plate)
   }
 }
