@@ -3,6 +3,7 @@
 // takes the focus at its release, when the browser has settled which button was clicked. The entry
 // still ends before that button hears of it.
 import browser
+import ./table_editor
 
 data HeldPress { field: browser.Element, button: browser.Element }
 
@@ -25,6 +26,11 @@ pub fn end() {
 fn from_field_to_button(press: PointerEvent) -> HeldPress? {
   field = try document.active_element
   button = try browser.event_of(press.handle)?.target?.as<browser.Element>()?.closest("button")
-  if press.button != 0 or field == button or field.closest("input, .editor") is none { return none }
+  if press.button != 0 or field == button or not has_entry(field) { return none }
   HeldPress { field, button }
+}
+
+// A table's entry lasts while the focus is anywhere in its editor, even on one of its buttons.
+fn has_entry(focused: browser.Element) -> Bool {
+  focused.closest("input") is not none or table_editor.is_in_editor(focused)
 }
