@@ -1,6 +1,6 @@
 // The page as a whole. Each of its parts is tested beside the view that draws it.
 import test_tabs { css, open_tab }
-import ./pages { mounted, open_panel, open_with, panels, show_panel }
+import ./pages { enter, mounted, open_panel, open_with, panels, show_panel, spares, verdict }
 import ./rules/attenuators { Attenuator, Decibels }
 import ./rules/example
 import ./rules/fridge { Fridge }
@@ -9,6 +9,31 @@ import ./rules/plate_edits
 import ./rules/helpers { small_fridge }
 
 with test_tabs
+
+test "the example in README.md comes out as it says" {
+  tab = open_tab("/")
+  (sentence, present) = (css(".verdict p"), css(".ways tr:has(.now)"))
+  expect verdict(tab) == "42 more Drive lines fit" and spares(tab) == "+42 +59 +925 +896"
+  expect tab.texts(sentence)
+    == ["Cold plate runs out first. It has 146 µW to spare, and each line brings it 3.41 µW."]
+  expect tab.has_text(css(".extensions"), "Some of this heat is a guess")
+
+  show_panel(tab, "Plates")
+  expect tab.value("Capacity of Cold plate") == "250 µW"
+  enter(tab, "Capacity of Cold plate", "300 uW")
+  expect verdict(tab) == "57 more Drive lines fit" and tab.has_text(sentence, "196 µW to spare")
+
+  show_panel(tab, "Compare")
+  expect tab.has_text(css(".introduction"), "Compare 185 ways to spread the same 60 dB")
+  expect tab.texts(present) == ["0 20 0 20 20 +57 Cold plate 0.00277 Now"]
+  tab.click("Use 0 / 20 / 10 / 10 / 20")
+  expect mounted(tab) == ["", "20 dB", "10 dB", "10 dB", "20 dB"]
+  expect verdict(tab) == "323 more Drive lines fit"
+  expect tab.texts(present) == ["0 20 10 10 20 +323 Mixing chamber 0.0051 Now"]
+
+  for _ in 0..2 { tab.click("Undo") }
+  expect verdict(tab) == "42 more Drive lines fit"
+}
 
 // As many plates, kinds of line and attenuators as the page takes, with long names.
 fn crowded_fridge() -> Fridge {
