@@ -42,7 +42,7 @@ claim before workbench.commit(was, now) {
 // Only Undo and Redo save anything without going through that call.
 claim never uses Storage.set except [workbench.commit, workbench.undo, workbench.redo]
 
-// No view can make either of these changes without its cause, which rules/identities.stet needs.
+// No view can make either of these changes without its origin, which rules/identities.stet needs.
 claim never uses cable_edits.remove_material except [workbench.remove_material]
 claim never uses line_edits.replace_attenuators_evenly except [workbench.replace_attenuators_evenly]
 

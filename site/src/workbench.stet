@@ -9,7 +9,7 @@ import ./rules/conduction
 import ./rules/example
 import ./rules/extra_lines
 import ./rules/fridge { Fridge }
-import ./rules/identities { Cause, Id, Identities }
+import ./rules/identities { Id, Identities, Origin }
 import ./rules/line_edits
 import ./rules/loads
 import ./rules/sets
@@ -59,31 +59,31 @@ pub fn choose(position: Size) { @chosen_kind = position }
 pub fn count_sets(is_wanted: Bool) { @wants_sets = is_wanted }
 
 // Makes a change, saves it, and lets it be undone. One that fails leaves everything as it was.
-pub fn change<E>(make_change: fn(edit Fridge) fails E) fails E { change_by(:edited, make_change) }
+pub fn change<E>(make_change: fn(edit Fridge) fails E) fails E { change_as(:edited, make_change) }
 
-// These three changes each have a cause of their own, so they don't go through `change`.
+// These three changes each have an origin of their own, so they don't go through `change`.
 pub fn remove_material(at: Size) {
-  change_by(:material_removed(at), fridge => cable_edits.remove_material(edit fridge, at))
+  change_as(:material_removed(at), fridge => cable_edits.remove_material(edit fridge, at))
 }
 
 pub fn replace_attenuators_evenly(first: Size) {
-  change_by(
+  change_as(
     :attenuators_replaced,
     fridge => line_edits.replace_attenuators_evenly(edit fridge, @kind, first),
   )
 }
 
-pub fn start_from(other: Fridge) { change_by(:replaced, fridge => swap_in(edit fridge, other)) }
+pub fn start_from(other: Fridge) { change_as(:replaced, fridge => swap_in(edit fridge, other)) }
 
 fn swap_in(edit fridge: Fridge, other: Fridge) { fridge = other }
 
-fn change_by<E>(cause: Cause, make_change: fn(edit Fridge) fails E) fails E {
+fn change_as<E>(origin: Origin, make_change: fn(edit Fridge) fails E) fails E {
   claim if fails { commit never called } except [make_change]
 
   var changed = copy @fridge
   make_change(edit changed)
   commit(@fridge, changed)
-  @known.follow(changed, cause)
+  @known.follow(changed, origin)
 }
 
 // The views' claims about what a handler may change are claims about this call.

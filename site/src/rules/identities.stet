@@ -17,7 +17,7 @@ import ./line { Line }
 pub type Id = Int
 
 // How the refrigerator came to change, where comparing it with the last one can't tell.
-pub type Cause =
+pub type Origin =
   // An edit on this page. If it adds a material, that goes last.
   | edited
   | material_removed(at: Size)
@@ -47,10 +47,10 @@ pub fn Identities.new(fridge: Fridge) -> Identities {
 }
 
 // This has to be told of each change in turn.
-pub fn Identities.follow(edit self, take now: Fridge, cause: Cause) {
-  if is_rearranged(@last_seen, now, cause) { @arrangement += 1 }
+pub fn Identities.follow(edit self, take now: Fridge, origin: Origin) {
+  if is_rearranged(@last_seen, now, origin) { @arrangement += 1 }
   @material_ids =
-    @filled_in(List.filled_by(now.materials.size, at => @kept_material_id(now, cause, at)))
+    @filled_in(List.filled_by(now.materials.size, at => @kept_material_id(now, origin, at)))
   @kind_ids = @filled_in(List.filled_by(now.lines.size, kind => @kept_kind_id(now, kind)))
   @last_seen = now
 }
@@ -62,8 +62,8 @@ fn Identities.filled_in(edit self, kept: [Id?]) -> List<Id> {
   List.filled_by(kept.size, at => kept[at] else (first + at))
 }
 
-fn is_rearranged(before: Fridge, now: Fridge, cause: Cause) -> Bool {
-  match cause {
+fn is_rearranged(before: Fridge, now: Fridge, origin: Origin) -> Bool {
+  match origin {
     // An edit that changes a name or a size leaves the same thing there.
     :edited => count_things(before) != count_things(now)
 
@@ -90,8 +90,8 @@ fn labels(fridge: Fridge) -> List<Text> {
 }
 
 // Returns the id of the material that's now at `at`, or none if it's a new one.
-fn Identities.kept_material_id(self, now: Fridge, cause: Cause, at: Size) -> Id? {
-  match cause {
+fn Identities.kept_material_id(self, now: Fridge, origin: Origin, at: Size) -> Id? {
+  match origin {
     :edited | :attenuators_replaced => @material_ids.get(at)
     :material_removed(gone) => @material_ids[if at < gone { at } else { at + 1 }]
     :restored(ids) => ids[at]

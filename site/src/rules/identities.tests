@@ -41,7 +41,7 @@ test "a removed material takes its own id along, which only Undo brings back" {
   known.follow(fridge, :material_removed(at))
   expect known.material_ids == left
 
-  known.follow(with_spares(), each(Cause.edited, :replaced, :other_tab))
+  known.follow(with_spares(), each(Origin.edited, :replaced, :other_tab))
   expect known.material_ids[..7] == left and not ids.has(known.material_ids[7])
   known.follow(with_spares(), :restored(ids))
   expect known.material_ids == ids
