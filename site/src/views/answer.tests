@@ -9,16 +9,18 @@ import ../rules/helpers { faint_fridge, small_fridge }
 
 with test_tabs
 
+fn sentences(tab: BrowserTab) -> List<Text> { tab.texts(css(".verdict p")) }
+
 // These figures are from a separate program, which integrated the tables in small steps.
 test "the first visit answers for the example" {
   tab = open_tab("/")
   expect verdict(tab) == "42 more Drive lines fit"
-  expect tab.texts(css(".kinds .spare")) == ["+42", "+59", "+925", "+896"]
+  expect spares(tab) == "+42 +59 +925 +896"
   expect tab.texts(css(".extensions li")) == [
     "Stainless steel, Phosphor bronze and PTFE, from 100 mK down to 20 mK.",
     "Cupronickel and Niobium-titanium, from 50 mK down to 20 mK.",
   ]
-  expect tab.texts(css(".verdict p"))
+  expect sentences(tab)
     == ["Cold plate runs out first. It has 146 µW to spare, and each line brings it 3.41 µW."]
 }
 
@@ -38,14 +40,14 @@ test "the sentence under the answer has the heat of the chosen kind" {
 
   // Middle has 4,275 µW of load, and a drive line would bring it 1,395 µW.
   expect verdict(tab) == "11 more Sensor lines fit"
-  expect tab.texts(css(".verdict p"))
+  expect sentences(tab)
     == ["Middle runs out first. It has 5.73 mW to spare, and each line brings it 495 µW."]
 }
 
 test "lines that bring no heat have no limit, and their table is still warned of" {
   tab = open_with(faint_fridge())
   expect verdict(tab) == "∞ Drive lines have no limit"
-  expect tab.texts(css(".kinds .spare")) == ["+∞", "+∞"]
+  expect spares(tab) == "+∞ +∞"
   expect tab.is_visible("Alloy, from 1 K down to 500 mK.")
 }
 
@@ -55,7 +57,7 @@ test "plates that run out together are both named" {
   fridge.plates[2].capacity = 500e-6
   tab = open_with(fridge)
   expect verdict(tab) == "1 more Drive line fits"
-  expect tab.texts(css(".verdict p")) == [
+  expect sentences(tab) == [
     "Upper and Lower run out together. Upper has 52.5 mW to spare, and each line brings it 49.5 mW.",
   ]
 }
@@ -64,8 +66,8 @@ test "an overloaded plate leaves room for no line, even one that doesn't reach i
   var fridge = small_fridge()
   fridge.plates[2].capacity = 300e-6
   tab = open_with(fridge)
-  expect tab.texts(css(".kinds .spare")) == ["+0", "+0"]
-  expect tab.texts(css(".verdict p")) == ["Lower is already 7.5 µW over its capacity."]
+  expect spares(tab) == "+0 +0"
+  expect sentences(tab) == ["Lower is already 7.5 µW over its capacity."]
 }
 
 fn open_at_sets(fridge: Fridge) -> BrowserTab {
@@ -73,8 +75,6 @@ fn open_at_sets(fridge: Fridge) -> BrowserTab {
   tab.click("Count sets")
   tab
 }
-
-fn sentences(tab: BrowserTab) -> List<Text> { tab.texts(css(".verdict p")) }
 
 fn switch(tab: BrowserTab) -> List<Text> { tab.texts(css(".counting [aria-pressed=true]")) }
 
